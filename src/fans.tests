@@ -1,11 +1,5 @@
 import ./marching { march }
-import ./water { Water }
-import ./waters { water_of }
-
-// The channel's axis is at 40 m. The water is faster at the surface than on the seabed.
-fn channel() -> Water {
-  water_of([(0.0, 1500.0), (10.0, 1480.0), (40.0, 1460.0), (100.0, 1490.0)])
-}
+import ./waters { channel, water_of }
 
 test "a new band begins wherever a turn moves to another layer or leaves the water" {
   expect bands(channel().column(25.0, 50.0)) == [

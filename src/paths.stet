@@ -1,0 +1,199 @@
+// Searches for the direct paths that take a given time.
+import ./arcs { Arcs }
+import ./fans { Band, Legs, Route }
+import ./water { Column, Water }
+
+pub data Path {
+  range: F64,   // the straight line between the ends, which is the corrected range
+  across: F64,  // that line's extent on the map
+  length: F64,  // along the curve
+  seconds: F64,
+  degrees: F64,  // below the horizontal, as the path leaves its source
+  turns: Int,
+  shallowest: F64,
+  deepest: F64,
+}
+
+// Ranges that are closer than this, in metres, count as one.
+const range_resolution = 0.01
+
+// The search stops dividing rays whose times are this close, and interpolates between them.
+const time_resolution = 1e-6
+
+// Keeps a path at the very edge of a band from being lost to rounding.
+const time_rounding = 1e-10
+
+type Search { column: Column, is_from_below: Bool, seconds: F64 }
+
+// Returns the direct paths from one depth to another that take this long, shortest range first.
+pub fn taking(sea: Water, from: F64, to: F64, seconds: F64) -> List<Path> {
+  require seconds > 0.0
+
+  search = Search { column: sea.column(from, to), is_from_below: from > to, seconds }
+  var found = List<Path>()
+  if fans.has_level_path(search.column) { found.push(search.level_path()) }
+  for at, band in fans.bands(search.column) {
+    flattest = if at == 0 { search.flattest_sine() } else { fans.flattest_sine }
+    if flattest >= band.steepest_sine() { continue }
+    flat = band.trace(search.column, flattest)
+    steep = band.trace(search.column, band.steepest_sine())
+    search.divide(band, band.routes(), flat, steep, edit found)
+  }
+
+  distinct_ranges(found)
+}
+
+// Returns the path straight up or down, which is the quickest between two depths.
+pub fn vertical(sea: Water, from: F64, to: F64) -> Path {
+  column = sea.column(from, to)
+  band = fans.bands(column).last() else panic("the last band has the vertical ray")
+  route = Route { starts_up: false, ends_up: false, swings: 0 }
+  path_of(column, from > to, band.trace(column, 1.0), route)
+}
+
+// On a channel's axis there's no end of flatter rays with more swings. Those flatter than this one
+// all have the level path's range, to within the resolution.
+fn Search.flattest_sine(self) -> F64 {
+  if not fans.is_on_axis(@column) { return fans.flattest_sine }
+  (range_resolution / (@column.between[0].speed * @seconds)).sqrt()
+}
+
+fn Search.level_path(self) -> Path {
+  end = @column.between[0]
+  range = end.speed * @seconds
+  Path {
+    range,
+    across: range,
+    length: range,
+    seconds: @seconds,
+    degrees: 0.0,
+    turns: 0,
+    shallowest: end.depth,
+    deepest: end.depth,
+  }
+}
+
+// A route's time may rise and fall several times across a band, so a plain bisection would miss
+// paths. This only drops a stretch of rays once `time_bounds` rules out every route in it.
+fn Search.divide(
+  self,
+  band: Band,
+  routes: [Route],
+  flat: Legs,
+  steep: Legs,
+  edit found: List<Path>,
+) {
+  var unsettled = List<Route>()
+  for route in routes {
+    (fewest, most) = @swings_that_may_fit(band, route, flat, steep) else continue
+    (quickest, slowest) = time_bounds(Route { ..route, swings: most }, flat, steep)
+    if slowest - quickest > time_resolution {
+      unsettled.push(route)
+      continue
+    }
+
+    for swings in fewest..=most {
+      if @interpolate(band, Route { ..route, swings }, flat, steep) is some(path) {
+        found.push(path)
+      }
+    }
+  }
+
+  if unsettled.is_empty() { return }
+  middle = band.trace(@column, (flat.ray.sine + steep.ray.sine) / 2.0)
+  @divide(band, unsettled, flat, middle, edit found)
+  @divide(band, unsettled, middle, steep, edit found)
+}
+
+// Crossings only get quicker as a ray steepens, and turns only get slower. So every ray between
+// `flat` and `steep` takes a time between these two.
+fn time_bounds(route: Route, flat: Legs, steep: Legs) -> (F64, F64) {
+  quickest = steep.crossings(route).seconds + flat.turns(route).seconds
+  slowest = flat.crossings(route).seconds + steep.turns(route).seconds
+  (quickest - time_rounding, slowest + time_rounding)
+}
+
+// Returns the fewest and the most swings with which the route could take the time.
+fn Search.swings_that_may_fit(
+  self,
+  band: Band,
+  route: Route,
+  flat: Legs,
+  steep: Legs,
+) -> (Int, Int)? {
+  (quickest, slowest) = time_bounds(route, flat, steep)
+  if @seconds < quickest { return none }
+  if not band.has_swings() {
+    return if @seconds <= slowest { (0, 0) } else { none }
+  }
+
+  (quickest_swing, slowest_swing) = swing_bounds(flat, steep)
+  fewest = max((@seconds - slowest) / slowest_swing, 0.0).ceil()
+  most = ((@seconds - quickest) / quickest_swing).floor()
+  if fewest > most { return none }
+  (count_of(fewest), count_of(most))
+}
+
+fn swing_bounds(flat: Legs, steep: Legs) -> (F64, F64) {
+  plain = Route { starts_up: false, ends_up: false, swings: 0 }
+  (quickest, slowest) = time_bounds(plain, flat, steep)
+  (quickest_with_one, slowest_with_one) = time_bounds(Route { ..plain, swings: 1 }, flat, steep)
+  (quickest_with_one - quickest, slowest_with_one - slowest)
+}
+
+fn count_of(swings: F64) -> Int { swings.to_int() else panic("a swing takes some time") }
+
+// Returns the path between two close rays, if the time lies between theirs.
+fn Search.interpolate(self, band: Band, route: Route, flat: Legs, steep: Legs) -> Path? {
+  flat_miss = flat.span(route).seconds - @seconds
+  steep_miss = steep.span(route).seconds - @seconds
+  legs = if flat_miss.abs() <= time_rounding {
+    flat
+  } else if steep_miss.abs() <= time_rounding {
+    steep
+  } else if (flat_miss < 0.0) != (steep_miss < 0.0) {
+    share = flat_miss / (flat_miss - steep_miss)
+    band.trace(@column, flat.ray.sine + share * (steep.ray.sine - flat.ray.sine))
+  } else {
+    return none
+  }
+
+  path_of(@column, @is_from_below, legs, route)
+}
+
+fn path_of(column: Column, is_from_below: Bool, legs: Legs, route: Route) -> Path {
+  shallow = column.above[0]
+  deep = column.below[0]
+  span = legs.span(route)
+  source = if is_from_below { deep } else { shallow }
+  leaves_upward = if is_from_below { not route.ends_up } else { route.starts_up }
+  degrees = Arcs.angle(legs.ray, source.speed).to_degrees()
+  Path {
+    range: span.across.hypot(deep.depth - shallow.depth),
+    across: span.across,
+    length: span.length,
+    seconds: span.seconds,
+    degrees: if leaves_upward { -degrees } else { degrees },
+    turns: route.turns_above() + route.turns_below(),
+    shallowest: if route.turns_above() > 0 and legs.above is some(top) {
+      top.turn.depth
+    } else {
+      shallow.depth
+    },
+    deepest: if route.turns_below() > 0 and legs.below is some(bottom) {
+      bottom.turn.depth
+    } else {
+      deep.depth
+    },
+  }
+}
+
+fn distinct_ranges(found: [Path]) -> List<Path> {
+  var kept = List<Path>()
+  for path in found.sorted_by(path => path.range) {
+    if kept.last() is some(last) and path.range - last.range < range_resolution { continue }
+    kept.push(path)
+  }
+
+  kept
+}

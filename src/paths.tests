@@ -1,0 +1,94 @@
+import ./marching { march }
+import ./waters { DepthStep, SpeedStep, channel, depth_at, fjord, layered, water_of }
+
+test "in uniform water the range is the speed times the time" {
+  sea = water_of([(0.0, 1500.0), (30.0, 1500.0), (100.0, 1500.0)])
+  (from, to) = each((90.0, 10.0), (0.0, 100.0), (50.0, 50.0), (50.0, 50.001), (0.0, 0.0))
+  seconds = each(0.07, 2.0, 150.0)
+  [path] = taking(sea, from, to, seconds) else panic("there's one path")
+  expect path.range.is_near(1500.0 * seconds, 1e-4) and path.length.is_near(path.range, 1e-6)
+}
+
+// In a single gradient g, sound takes acosh(1 + (g r)^2 / (2 c1 c2)) / g to cover a range r.
+test "one gradient gives the textbook's range, with or without a turn" {
+  sea = water_of([(0.0, 1450.0), (500.0, 1550.0)])
+  (range, turns) = each((80.5, 0), (700.0, 0), (3000.0, 1))
+  seconds = (1.0 + (0.2 * range).powi(2) / (2.0 * 1454.0 * 1470.0)).acosh() / 0.2
+  [path] = taking(sea, 100.0, 20.0, seconds) else panic("there's one path")
+  expect path.range.is_near(range, 1e-4) and path.turns == turns
+  expect (path.degrees > 0.0) == (turns == 1)
+}
+
+test "a path that would dip under the seabed or over the surface isn't found" {
+  seconds = (1.0 + (0.2 * 3000.0).powi(2) / (2.0 * 1454.0 * 1470.0)).acosh() / 0.2
+  deepest = taking(water_of([(0.0, 1450.0), (500.0, 1550.0)]), 100.0, 20.0, seconds)[0].deepest
+  (bottom, count) = each((deepest + 0.01, 1), (deepest - 0.01, 0))
+  rising = water_of([(0.0, 1450.0), (bottom, 1450.0 + 0.2 * bottom)])
+  expect taking(rising, 100.0, 20.0, seconds).size == count
+  falling = water_of([(0.0, 1450.0 + 0.2 * bottom), (bottom, 1450.0)])
+  expect taking(falling, bottom - 100.0, bottom - 20.0, seconds).size == count
+}
+
+test "a robot in the fresh layer is in shadow beyond a certain range" {
+  expect taking(fjord(), 118.0, 2.0, 0.5).size == 1
+  expect taking(fjord(), 118.0, 2.0, 1.0).is_empty()
+}
+
+test "nothing is quicker than the vertical path" {
+  path = vertical(fjord(), 118.0, 2.0)
+  expect path.range == 116.0 and path.across == 0.0 and path.degrees == -90.0
+  expect taking(fjord(), 118.0, 2.0, path.seconds - 1e-6).is_empty()
+  expect taking(fjord(), 118.0, 2.0, path.seconds).map(each_path => each_path.across) == [0.0]
+}
+
+test "a sound channel has several paths, and its axis has a level one" {
+  found = taking(channel(), 40.0, 40.0, 3.0)
+  expect found.size > 5 and found.any(path => path.turns > 4)
+  expect found.any(path => path.range.is_near(1460.0 * 3.0, range_resolution))
+}
+
+type Tenths = Int where 1 <= it <= 30
+
+test "every path that's found stays in the water and arrives, when it's marched" (
+  speeds: [SpeedStep; 6],
+  from: DepthStep,
+  to: DepthStep,
+  tenths: Tenths,
+) {
+  sea = layered(speeds)
+  seconds = F64(tenths) / 10.0
+  for path in taking(sea, depth_at(from), depth_at(to), seconds) {
+    expect path.seconds.is_near(seconds, time_resolution)
+    if path.degrees == 0.0 { continue }  // A march can't balance on an axis. See the tests above.
+
+    // Stopping just short lets a path end on the surface or the seabed.
+    marched = march(sea.samples, depth_at(from), path.degrees.to_radians(), path.seconds - 1e-6)
+      else panic("the path left the water")
+    expect marched.end.depth.is_near(depth_at(to), 0.01)
+    expect marched.end.across.is_near(path.across, 0.01)
+    expect marched.end.length.is_near(path.length, 0.01)
+    expect marched.shallowest.is_near(path.shallowest, 0.01)
+    expect marched.deepest.is_near(path.deepest, 0.01)
+  }
+}
+
+type Launch = Int where -60 <= it <= 60
+
+test "every marched ray that stays in the water is found" (
+  speeds: [SpeedStep; 6],
+  from: DepthStep,
+  launch: Launch,
+  tenths: Tenths,
+) {
+  sea = layered(speeds)
+  seconds = F64(tenths) / 10.0
+  marched = march(sea.samples, depth_at(from), (F64(launch) + 0.37) / 300.0, seconds) else return
+  range = marched.end.across.hypot(marched.end.depth - depth_at(from))
+
+  // Depths are kept to the millimetre, and the ray may have ended at its turn.
+  found = [-0.001, 0.0, 0.001]
+    .map(shift => marched.end.depth + shift)
+    .filter(depth => sea.holds(depth))
+    .flat_map(depth => taking(sea, depth_at(from), depth, seconds))
+  expect found.any(path => path.range.is_near(range, 2.0 * range_resolution))
+}
