@@ -16,7 +16,7 @@ static double sine_at(Ray ray, double speed) {
 static double log1p_ratio(double x) { return x == 0 ? 1 : log1p(x) / x; }
 static double asin_ratio(double x) { return x == 0 ? 1 : asin(x) / x; }
 
-static Span arcs_cross(Ray ray, SampleList samples) {
+static Span cross(Ray ray, SampleList samples) {
   Span span = {0};
   double p = slowness(ray);
   double s1 = samples.size > 1 ? sine_at(ray, samples.data[0].speed) : 0;
@@ -40,17 +40,30 @@ static Span arcs_cross(Ray ray, SampleList samples) {
   return span;
 }
 
-static Turn arcs_turn(Ray ray, Sample near, Sample far) {
+static DetourOrNone detour(Ray ray, SampleList side) {
+  if (side.size == 0) return (DetourOrNone){.is_some = false};
+  Sample near = side.data[side.size - 2], far = side.data[side.size - 1];
   double gradient = (far.speed - near.speed) / fabs(far.depth - near.depth);
   double radius = 1 / (slowness(ray) * gradient);
   double s = sine_at(ray, near.speed);
   double rise = radius * s * s / (1 + sqrt((1 - s) * (1 + s)));
-  Span span = {
-    .across = radius * s,
-    .length = radius * asin(s),
-    .seconds = log1p(2 * s / (1 - s)) / (2 * gradient),
+  Detour result = {
+    .crossing = cross(ray, (SampleList){.data = side.data, .size = side.size - 1}),
+    .turn.across = radius * s,
+    .turn.length = radius * asin(s),
+    .turn.seconds = log1p(2 * s / (1 - s)) / (2 * gradient),
+    .depth = near.depth + copysign(rise, far.depth - near.depth),
   };
-  return (Turn){.span = span, .depth = near.depth + copysign(rise, far.depth - near.depth)};
+  return (DetourOrNone){.is_some = true, .value = result};
+}
+
+static Legs arcs_trace(Ray ray, SampleList between, SampleList above, SampleList below) {
+  return (Legs){
+    .ray = ray,
+    .between = cross(ray, between),
+    .above = detour(ray, above),
+    .below = detour(ray, below),
+  };
 }
 
 static double arcs_angle(Ray ray, double speed) { return asin(sine_at(ray, speed)); }

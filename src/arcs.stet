@@ -10,16 +10,19 @@ pub data Ray { speed: F64, sine: F64 }
 // What part of a path covers: metres across the map, metres along the curve, and time.
 pub data Span { across: F64 = 0.0, length: F64 = 0.0, seconds: F64 = 0.0 }
 
-// The arc from where a ray enters a layer to the depth at which it runs level and turns back.
-pub data Turn { span: Span, depth: F64 }
+// From one end of a path out to a turn. The ray crosses some whole layers, and then curves inside
+// the next until it runs level, at `depth`.
+pub data Detour { crossing: Span, turn: Span, depth: F64 }
+
+// The pieces from which all of one ray's paths between two depths are made.
+pub data Legs { ray: Ray, between: Span, above: Detour?, below: Detour? }
 
 pub port Arcs {
-  // Crosses every layer between the samples, none of which may be faster than `ray.speed`.
-  cross(ray: Ray, samples: [Sample]) readonly -> Span
-
-  // Enters a layer at `near`. The layer has to be fast enough at `far` to turn the ray.
-  turn(ray: Ray, near: Sample, far: Sample) readonly -> Turn
-    require near.speed <= ray.speed < far.speed
+  // Crosses the layers of `between`, and makes a detour into each side that isn't empty. A side's
+  // last sample has to be fast enough to turn the ray, and no other may be faster than `ray.speed`.
+  // It's all one call because a call into the sandbox costs far more than the arithmetic.
+  trace(ray: Ray, between: [Sample], above: [Sample], below: [Sample]) readonly -> Legs
+    require above.size != 1 and below.size != 1
 
   // Returns the ray's angle to the horizontal, in radians, where sound has this speed.
   angle(ray: Ray, speed: F64) readonly -> F64

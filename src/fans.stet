@@ -3,19 +3,13 @@
 // A ray turns back where the water reaches its turning speed. It's direct as long as it meets such
 // water before it meets the surface or the seabed. So the rays are sorted into bands, within which
 // they all turn in the same layers, and a side with no such layer is never entered.
-import ./arcs { Arcs, Ray, Span, Turn }
+import ./arcs { Arcs, Legs, Ray, Span }
 import ./water { Column, Sample }
 
 // The rays whose turning speeds run from `speed` to `limit`. The last band has no limit, and ends
 // with the vertical ray. `above` and `below` index the far sample of the layer that turns the rays
 // on that side, and are none if they'd reach the surface or the seabed.
 pub data Band { speed: F64, limit: F64?, above: Size?, below: Size? }
-
-// From the shallower end up to a turn, or from the deeper end down to one.
-pub data Detour { crossing: Span, turn: Turn }
-
-// The pieces from which all of one ray's paths are made.
-pub data Legs { ray: Ray, between: Span, above: Detour?, below: Detour? }
 
 // How a path is put together. It may leave the shallower end upward, and reach the deeper end from
 // beneath. In a sound channel, it may also make any number of whole swings up and down.
@@ -77,17 +71,16 @@ pub fn Band.routes(self) -> List<Route> {
 pub fn Band.has_swings(self) -> Bool { @above is not none and @below is not none }
 
 pub fn Band.trace(self, column: Column, sine: F64) -> Legs {
-  ray = Ray { speed: @speed, sine }
-  Legs {
-    ray,
-    between: Arcs.cross(ray, column.between),
-    above: @above.map(far => detour(ray, column.above, far)),
-    below: @below.map(far => detour(ray, column.below, far)),
-  }
+  Arcs.trace(
+    Ray { speed: @speed, sine },
+    column.between,
+    out_to(column.above, @above),
+    out_to(column.below, @below),
+  )
 }
 
-fn detour(ray: Ray, side: [Sample], far: Size) -> Detour {
-  Detour { crossing: Arcs.cross(ray, side[..far]), turn: Arcs.turn(ray, side[far - 1], side[far]) }
+fn out_to(side: [Sample], far: Size?) -> [Sample] {
+  if far is some(at) { side[..at + 1] } else { side[..0] }
 }
 
 pub fn Route.turns_above(self) -> Int {
@@ -98,21 +91,21 @@ pub fn Route.turns_below(self) -> Int {
   @swings + if @ends_up { 1 } else { 0 }
 }
 
-// The part of a route that crosses whole layers. In a band, it's shorter for a steeper ray.
-pub fn Legs.crossings(self, route: Route) -> Span {
+// The part of the route that crosses whole layers. In a band, it's shorter for a steeper ray.
+pub fn Route.crossings(self, legs: Legs) -> Span {
   Span {}
-    .plus(@between, F64(1 + 2 * route.swings))
-    .plus(there_and_back(@above?.crossing, route.turns_above()))
-    .plus(there_and_back(@below?.crossing, route.turns_below()))
+    .plus(legs.between, F64(1 + 2 * @swings))
+    .plus(there_and_back(legs.above?.crossing, @turns_above()))
+    .plus(there_and_back(legs.below?.crossing, @turns_below()))
 }
 
-// The part of a route inside the layers that turn it. In a band, it's longer for a steeper ray.
-pub fn Legs.turns(self, route: Route) -> Span {
-  there_and_back(@above?.turn.span, route.turns_above())
-    .plus(there_and_back(@below?.turn.span, route.turns_below()))
+// The part of the route inside the layers that turn it. In a band, it's longer for a steeper ray.
+pub fn Route.turns(self, legs: Legs) -> Span {
+  there_and_back(legs.above?.turn, @turns_above())
+    .plus(there_and_back(legs.below?.turn, @turns_below()))
 }
 
-pub fn Legs.span(self, route: Route) -> Span { @crossings(route).plus(@turns(route)) }
+pub fn Route.span(self, legs: Legs) -> Span { @crossings(legs).plus(@turns(legs)) }
 
 fn there_and_back(leg: Span?, times: Int) -> Span {
   if times == 0 { return Span {} }

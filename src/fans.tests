@@ -21,7 +21,7 @@ test "a band's steepest ray grazes the surface" {
   column = channel().column(25.0, 50.0)
   band = bands(column)[2]
   top = band.trace(column, band.steepest_sine()).above else panic("it turns above")
-  expect top.turn.depth.is_near(0.0, 1e-9)
+  expect top.depth.is_near(0.0, 1e-9)
 }
 
 test "every route ends at the deeper depth, when it's marched" {
@@ -29,7 +29,7 @@ test "every route ends at the deeper depth, when it's marched" {
   band = bands(column)[1]
   route = Route { ..band.routes()[each(0..4)], swings: each(0, 2) }
   legs = band.trace(column, band.steepest_sine() / 2.0)
-  span = legs.span(route)
+  span = route.span(legs)
   angle = Arcs.angle(legs.ray, 1470.0) * if route.starts_up { -1.0 } else { 1.0 }
   marched = march(channel().samples, 25.0, angle, span.seconds) else panic("it's direct")
   expect marched.end.depth.is_near(50.0, 0.001) and marched.end.across.is_near(span.across, 0.001)

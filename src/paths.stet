@@ -1,6 +1,6 @@
 // Searches for the direct paths that take a given time.
-import ./arcs { Arcs }
-import ./fans { Band, Legs, Route }
+import ./arcs { Arcs, Legs }
+import ./fans { Band, Route }
 import ./water { Column, Water }
 
 pub data Path {
@@ -108,8 +108,8 @@ fn Search.divide(
 // Crossings only get quicker as a ray steepens, and turns only get slower. So every ray between
 // `flat` and `steep` takes a time between these two.
 fn time_bounds(route: Route, flat: Legs, steep: Legs) -> (F64, F64) {
-  quickest = steep.crossings(route).seconds + flat.turns(route).seconds
-  slowest = flat.crossings(route).seconds + steep.turns(route).seconds
+  quickest = route.crossings(steep).seconds + route.turns(flat).seconds
+  slowest = route.crossings(flat).seconds + route.turns(steep).seconds
   (quickest - time_rounding, slowest + time_rounding)
 }
 
@@ -145,8 +145,8 @@ fn count_of(swings: F64) -> Int { swings.to_int() else panic("a swing takes some
 
 // Returns the path between two close rays, if the time lies between theirs.
 fn Search.interpolate(self, band: Band, route: Route, flat: Legs, steep: Legs) -> Path? {
-  flat_miss = flat.span(route).seconds - @seconds
-  steep_miss = steep.span(route).seconds - @seconds
+  flat_miss = route.span(flat).seconds - @seconds
+  steep_miss = route.span(steep).seconds - @seconds
   legs = if flat_miss.abs() <= time_rounding {
     flat
   } else if steep_miss.abs() <= time_rounding {
@@ -164,7 +164,7 @@ fn Search.interpolate(self, band: Band, route: Route, flat: Legs, steep: Legs) -
 fn path_of(column: Column, is_from_below: Bool, legs: Legs, route: Route) -> Path {
   shallow = column.above[0]
   deep = column.below[0]
-  span = legs.span(route)
+  span = route.span(legs)
   source = if is_from_below { deep } else { shallow }
   leaves_upward = if is_from_below { not route.ends_up } else { route.starts_up }
   degrees = Arcs.angle(legs.ray, source.speed).to_degrees()
@@ -176,12 +176,12 @@ fn path_of(column: Column, is_from_below: Bool, legs: Legs, route: Route) -> Pat
     degrees: if leaves_upward { -degrees } else { degrees },
     turns: route.turns_above() + route.turns_below(),
     shallowest: if route.turns_above() > 0 and legs.above is some(top) {
-      top.turn.depth
+      top.depth
     } else {
       shallow.depth
     },
     deepest: if route.turns_below() > 0 and legs.below is some(bottom) {
-      bottom.turn.depth
+      bottom.depth
     } else {
       deep.depth
     },
