@@ -1,0 +1,47 @@
+fn ring(east: F64, north: F64, ranges: [F64], drop: F64 = 0.0) -> Ring {
+  Ring { center: Point { east, north }, drop, ranges }
+}
+
+test "a misfit is measured along the slant, from the nearest range" {
+  point = Point { east: 30.0, north: 0.0 }
+  expect ring(0.0, 0.0, [52.0], 40.0).misfit(point) == 2.0
+  expect ring(0.0, 0.0, [10.0, 29.0, 33.0]).misfit(point) == -1.0
+  expect ring(0.0, 0.0, [10.0, 27.0, 31.0]).misfit(point) == 1.0
+  expect ring(0.0, 0.0, [10.0, 20.0]).misfit(point) == -10.0
+}
+
+test "rings that lie apart or inside each other have a gap" {
+  expect gap(ring(0.0, 0.0, [30.0]), ring(100.0, 0.0, [60.0]), 0.0) == 10.0
+  expect gap(ring(0.0, 0.0, [30.0]), ring(100.0, 0.0, [60.0]), 4.0) == 2.0
+  expect gap(ring(0.0, 0.0, [30.0]), ring(100.0, 0.0, [150.0]), 1.0) == 18.0
+  expect gap(ring(100.0, 0.0, [150.0]), ring(0.0, 0.0, [30.0]), 1.0) == 18.0
+  expect gap(ring(0.0, 0.0, [30.0, 45.0]), ring(100.0, 0.0, [60.0]), 0.0) == 0.0
+}
+
+test "two rings cross on both sides of their baseline" {
+  expect crossings(ring(0.0, 0.0, [50.0]), ring(60.0, 0.0, [50.0]), 1.0)
+    == [Point { east: 30.0, north: 40.0 }, Point { east: 30.0, north: -40.0 }]
+  expect crossings(ring(0.0, 0.0, [29.1]), ring(60.0, 0.0, [29.1]), 1.0).size == 2
+  expect crossings(ring(0.0, 0.0, [28.9]), ring(60.0, 0.0, [28.9]), 1.0).is_empty()
+}
+
+test "a fit stays on the side where it started" {
+  pair = [ring(0.0, 0.0, [50.0]), ring(60.0, 0.0, [50.0])]
+  side = each(1.0, -1.0)
+  point = fit(pair, Point { east: each(-20.0, 30.0), north: side }, 1.0) else panic("they cross")
+  expect point.distance(Point { east: 30.0, north: 40.0 * side }) < 1e-4
+}
+
+test "a fit finds a point within the tolerance where least squares doesn't" {
+  // Least squares would be 1.35 m from the last ring.
+  near = ring(0.0, 0.0, [49.1])
+  point = fit([near, near, near, ring(100.0, 0.0, [49.1])], Point { east: 40.0, north: 5.0 }, 1.0)
+    else panic("the middle is 0.9 m from each")
+  expect point.east.is_near(50.0, 0.1)
+  expect fit([ring(0.0, 0.0, [48.9]), ring(100.0, 0.0, [48.9])], point, 1.0) is none
+}
+
+test "a fit can start on a beacon" {
+  pair = [ring(0.0, 0.0, [0.5]), ring(60.0, 0.0, [60.0])]
+  expect fit(pair, Point { east: 0.0, north: 0.0 }, 1.0) is not none
+}
