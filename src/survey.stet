@@ -1,0 +1,87 @@
+// Reads a survey from JSON, and checks it, so that the rest of the program can rely on it.
+import json { Json }
+import ./rings { Point }
+import ./water { Depth, Sample, Speed, Water }
+
+pub type Name = Text
+  where not it.is_blank() and not it.chars.any(c => c.is_unsafe_to_print()),
+    "must be printable and not blank"
+
+// This has room for UTM coordinates.
+pub type Coordinate = F64 where -1e7 <= it <= 1e7, "must be within 10000 km of the origin"
+
+// Sound runs the length of Norway's longest fjord in less than this.
+pub type Seconds = F64 where 0.0 < it <= 150.0, "must be above 0 and at most 150 seconds"
+
+pub type Tolerance = F64 where 0.01 <= it <= 1000.0, "must be from 0.01 to 1000 metres"
+
+pub data Beacon { name: Name, east: Coordinate, north: Coordinate, depth: Depth }
+
+// A one-way travel time from a beacon to the robot.
+pub data Ping { beacon: Name, seconds: Seconds }
+
+// The pings that the robot heard at one place.
+pub data Fix { name: Name, depth: Depth, pings: List<Ping> }
+
+data Measurement { depth: Depth, speed: Speed }
+
+data SurveyFile {
+  profile: List<Measurement>,
+  seabed: Depth?,
+  tolerance: Tolerance = 1.0,
+  beacons: List<Beacon>,
+  fixes: List<Fix>,
+}
+
+SurveyFile is Json
+
+pub type Survey {
+  pub readonly sea: Water,
+  pub readonly tolerance: Tolerance,
+  pub readonly beacons: List<Beacon>,
+  pub readonly fixes: List<Fix>,
+}
+
+pub data Invalid { message: Text }
+
+pub fn Beacon.point(self) -> Point { Point { east: @east, north: @north } }
+
+pub fn Survey.beacon(self, ping: Ping) -> read Beacon {
+  @beacons.first_where(beacon => beacon.name == ping.beacon) else panic("parse checked the name")
+}
+
+pub fn parse(source: [u8]) -> Survey {
+  file = json.decode_strict<SurveyFile>(source, accepts_non_finite: false) catch e {
+    fail Invalid { message: if e.path.is_empty() { "{e.reason}" } else { "{e.path}: {e.reason}" } }
+  }
+
+  profile = file.profile.map(measured => Sample { depth: measured.depth, speed: measured.speed })
+  sea = Water(profile, file.seabed) catch e { fail Invalid { message: "profile: {e.message}" } }
+  if file.beacons.is_empty() { fail Invalid { message: "beacons: needs at least one" } }
+
+  var names = Set<Text>()
+  for i, beacon in file.beacons {
+    if names.has(beacon.name) {
+      fail Invalid { message: "beacons[{i}].name: another beacon is named {beacon.name}" }
+    }
+
+    names.add(beacon.name)
+    check_depth(sea, beacon.depth, "beacons[{i}].depth")
+  }
+
+  for i, fix in file.fixes {
+    check_depth(sea, fix.depth, "fixes[{i}].depth")
+    if fix.pings.find_where(ping => not names.has(ping.beacon)) is some(j) {
+      fail Invalid {
+        message: "fixes[{i}].pings[{j}].beacon: no beacon is named {fix.pings[j].beacon}",
+      }
+    }
+  }
+
+  Survey { sea, tolerance: file.tolerance, beacons: file.beacons, fixes: file.fixes }
+}
+
+pub fn check_depth(sea: Water, depth: Depth, what: Str) {
+  if sea.holds(depth) { return }
+  fail Invalid { message: "{what}: {depth} m is below the seabed, at {sea.seabed()} m" }
+}

@@ -1,0 +1,56 @@
+const valid = """
+  \{"profile": [\{"depth": 0, "speed": 1450}, \{"depth": 100, "speed": 1490}],
+   "beacons": [\{"name": "A", "east": 0, "north": 5, "depth": 100},
+               \{"name": "Bø", "east": 300, "north": 0, "depth": 90}],
+   "fixes": [\{"name": "one", "depth": 20, "pings": [\{"beacon": "Bø", "seconds": 0.2}]}]}
+  """
+
+fn refusal(old_text: Str, new_text: Str) -> Text {
+  _ = parse(valid.replace(old_text, new_text)) catch e { return e.message }
+  "accepted"
+}
+
+test "a survey is read, with its defaults" {
+  read_survey = parse(valid)
+  expect read_survey.tolerance == 1.0 and read_survey.sea.seabed() == 100.0
+  expect read_survey.beacon(read_survey.fixes[0].pings[0]).east == 300.0
+}
+
+test "a number that's out of range is refused, by its place" {
+  expect refusal("1490", "1.49") == "profile[1].speed: must be from 1000 to 2000 metres a second"
+  expect refusal("0.2", each("0", "-1", "200"))
+    == "fixes[0].pings[0].seconds: must be above 0 and at most 150 seconds"
+  expect refusal(`"depth": 20`, `"depth": -1`) == "fixes[0].depth: must be from 0 to 11000 metres"
+  expect refusal("300", each("1e8", "1e999", `"NaN"`)).starts_with("beacons[1].east: ")
+  expect refusal(`"fixes"`, `"tolerance": 0, "fixes"`)
+    == "tolerance: must be from 0.01 to 1000 metres"
+}
+
+test "nothing may lie under the seabed" {
+  expect refusal(`"depth": 20`, `"depth": 101`)
+    == "fixes[0].depth: 101 m is below the seabed, at 100 m"
+  expect refusal(`"fixes"`, `"seabed": 95, "fixes"`)
+    == "beacons[0].depth: 100 m is below the seabed, at 95 m"
+  expect refusal(`"fixes"`, `"seabed": 101, "fixes"`)
+    == "profile: needs a speed at or below the seabed"
+}
+
+test "names have to be known, distinct and printable" {
+  expect refusal(`"beacon": "Bø"`, `"beacon": "C"`)
+    == "fixes[0].pings[0].beacon: no beacon is named C"
+  expect refusal(`"A"`, `"Bø"`) == "beacons[1].name: another beacon is named Bø"
+  expect refusal("one", each(" ", `a\nb`, `\u001b[2J`))
+    == "fixes[0].name: must be printable and not blank"
+}
+
+test "a misspelled or missing field is refused" {
+  expect refusal(`"fixes"`, `"tolerence": 5, "fixes"`).starts_with("tolerence: ")
+  expect refusal(`"depth": 20, `, "") == "fixes[0].depth: is needed"
+}
+
+test "damaged input is read or refused, without a panic" (position: u16, new_byte: u8?) {
+  var input = copy valid.bytes
+  index = Int(position) % input.size
+  if new_byte is some(byte) { input[index] = byte } else { input.truncate(index) }
+  _ = parse(input) catch e { expect not e.message.is_empty() }
+}
