@@ -1,0 +1,154 @@
+// Turns each fix's travel times into positions, and accounts for every ping.
+import ./paths { Path }
+import ./positions
+import ./rings { Point, Ring }
+import ./survey { Fix, Ping, Survey }
+
+pub table Status | words: Str {
+  used           | "used"
+  inconsistent   | "inconsistent"
+  no_direct_path | "no direct path"
+}
+
+pub data PingReport {
+  beacon: Text,
+  seconds: F64,
+  status: Status,
+  is_too_short: Bool,  // It has no direct path because even the vertical one takes longer.
+  paths: List<Path>,
+}
+
+// `misfits` has an item for each of the fix's pings: how many metres too long its range is for this
+// position, or none if it has no direct path.
+pub data Position { east: F64, north: F64, misfits: List<F64?> }
+
+// A ping that can't be right if those in `against` are. Pings and positions are given by index.
+// `metres` is its misfit at the position, or if there's none, the gap between two rings on the map.
+pub data Disagreement { ping: Size, against: List<Size>, position: Size?, metres: F64 }
+
+pub data FixReport {
+  name: Text,
+  depth: F64,
+  positions: List<Position>,
+  pings: List<PingReport>,
+  disagreements: List<Disagreement>,
+}
+
+// What the search for paths made of one ping. It has a ring exactly if it has paths.
+type Traced { paths: List<Path>, ring: Ring?, is_too_short: Bool }
+
+pub fn correct_all(site: Survey) -> List<FixReport> {
+  var reports = List<FixReport>()
+  for fix in site.fixes { reports.push(correct(site, fix)) }
+  reports
+}
+
+fn correct(site: Survey, fix: Fix) -> FixReport {
+  var traced = List<Traced>()
+  for ping in fix.pings { traced.push(trace_ping(site, fix.depth, ping)) }
+  heard = traced.map(item => item.ring)
+  points = positions.locate(heard.filter_map(ring => ring), site.tolerance)
+  found = points.map(point => position_at(point, heard))
+  disagreements = if found.is_empty() {
+    between_pairs(heard, site.tolerance)
+  } else {
+    at_positions(found, site.tolerance)
+  }
+
+  var pings = List<PingReport>()
+  for at, ping in fix.pings {
+    pings.push(PingReport {
+      beacon: ping.beacon,
+      seconds: ping.seconds,
+      status: status_of(at, traced[at].paths, found, disagreements, site.tolerance),
+      is_too_short: traced[at].is_too_short,
+      paths: traced[at].paths,
+    })
+  }
+
+  FixReport { name: fix.name, depth: fix.depth, positions: found, pings, disagreements }
+}
+
+fn trace_ping(site: Survey, depth: F64, ping: Ping) -> Traced {
+  beacon = site.beacon(ping)
+  vertical = paths.vertical(site.sea, beacon.depth, depth)
+  var found = paths.taking(site.sea, beacon.depth, depth, ping.seconds)
+
+  // Straight above a beacon, half of all timing errors make a ping quicker than any path.
+  is_early = found.is_empty() and ping.seconds < vertical.seconds
+  if is_early and vertical.range * (1.0 - ping.seconds / vertical.seconds) <= site.tolerance {
+    found.push(vertical)
+  }
+
+  if found.is_empty() {
+    return Traced { paths: found, ring: none, is_too_short: is_early }
+  }
+
+  ranges = found.map(path => path.range)
+  ring = Ring { center: beacon.point(), drop: vertical.range, ranges }
+  Traced { paths: found, ring, is_too_short: false }
+}
+
+fn position_at(point: Point, heard: [Ring?]) -> Position {
+  misfits = heard.map(item => item.map(ring => ring.misfit(point)))
+  Position { east: point.east, north: point.north, misfits }
+}
+
+fn Position.accepts(self, ping: Size, tolerance: F64) -> Bool {
+  @misfits.get(ping) is some(some(misfit)) and misfit.abs() <= tolerance
+}
+
+fn at_positions(found: [Position], tolerance: F64) -> List<Disagreement> {
+  var all = List<Disagreement>()
+  for index, position in found {
+    var against = List<Size>()
+    for ping in 0..position.misfits.size {
+      if position.accepts(ping, tolerance) { against.push(ping) }
+    }
+
+    for ping, misfit in position.misfits {
+      if misfit is some(metres) and not against.has(ping) {
+        all.push(Disagreement { ping, against, position: index, metres })
+      }
+    }
+  }
+
+  all
+}
+
+fn between_pairs(heard: [Ring?], tolerance: F64) -> List<Disagreement> {
+  var all = List<Disagreement>()
+  for ping in 0..heard.size {
+    for other in ping + 1..heard.size {
+      if heard[ping] is some(a) and heard[other] is some(b) and rings.gap(a, b, tolerance) > 0.0 {
+        all.push(Disagreement {
+          ping,
+          against: [other],
+          position: none,
+          metres: rings.gap(a, b, 0.0),
+        })
+      }
+    }
+  }
+
+  all
+}
+
+// Where the positions rest on different pings, nothing says which are right, so a ping is only used
+// if they all accept it. With no position, both pings of a pair that can't meet are in doubt.
+fn status_of(
+  ping: Size,
+  its_paths: [Path],
+  found: [Position],
+  disagreements: [Disagreement],
+  tolerance: F64,
+) -> Status {
+  if its_paths.is_empty() { return :no_direct_path }
+  is_consistent = if found.is_empty() {
+    not disagreements.any(pair => pair.ping == ping or pair.against.has(ping))
+  } else {
+    found.all(position => position.accepts(ping, tolerance))
+  }
+
+  if is_consistent { :used } else { :inconsistent }
+}

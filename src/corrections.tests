@@ -1,0 +1,104 @@
+// A fix at 20 m, in water whose speed rises by 0.2 m/s for each metre down to a seabed at 120 m.
+// Beacons A to D stand at 100 m, on the corners of a 400 m square.
+fn corrected(pings: [Ping]) -> FixReport {
+  listed = pings.map(ping => `{"beacon": "` + ping.beacon + `", "seconds": ` + "{ping.seconds}}")
+  site = survey.parse("""
+    \{"profile": [\{"depth": 0, "speed": 1450}, \{"depth": 120, "speed": 1474}],
+     "beacons": [\{"name": "A", "east": 0, "north": 0, "depth": 100},
+                 \{"name": "B", "east": 400, "north": 0, "depth": 100},
+                 \{"name": "C", "east": 0, "north": 400, "depth": 100},
+                 \{"name": "D", "east": 400, "north": 400, "depth": 100}],
+     "fixes": [\{"name": "one", "depth": 20, "pings": [{listed.join(", ")}]}]}
+    """)
+  correct_all(site)[0]
+}
+
+// The textbook's travel time over a straight-line range, in that water.
+fn ping_of(beacon: Str, range: F64) -> Ping {
+  Ping { beacon, seconds: (1.0 + (0.2 * range).powi(2) / (2.0 * 1454.0 * 1470.0)).acosh() / 0.2 }
+}
+
+// The pings from A to D for a robot at this place.
+fn pings_at(east: F64, north: F64) -> List<Ping> {
+  [("A", 0.0, 0.0), ("B", 400.0, 0.0), ("C", 0.0, 400.0), ("D", 400.0, 400.0)].map(
+    ((name, x, y)) => ping_of(name, (east - x).hypot(north - y).hypot(80.0))
+  )
+}
+
+fn FixReport.statuses(self) -> List<Status> { @pings.map(ping => ping.status) }
+
+fn FixReport.places(self) -> List<(F64, F64)> {
+  @positions.map(position => (position.east.round_to(2), position.north.round_to(2))).sorted()
+}
+
+test "good pings give the robot's position" {
+  report = corrected(pings_at(80.0, 200.0))
+  expect report.places() == [(80.0, 200.0)] and report.disagreements.is_empty()
+  expect report.statuses() == [:used, :used, :used, :used]
+}
+
+test "two pings give two positions, and both are used" {
+  report = corrected(pings_at(80.0, 200.0)[..2])
+  expect report.places() == [(80.0, -200.0), (80.0, 200.0)]
+  expect report.statuses() == [:used, :used]
+}
+
+test "a late ping is inconsistent, and one from a shadow has no direct path" {
+  good = pings_at(80.0, 200.0)
+  late = ping_of("B", 320.0.hypot(200.0).hypot(80.0) + 30.0)
+  report = corrected([Ping { beacon: "A", seconds: 9.0 }, good[0], late, good[2], good[3]])
+  expect report.places() == [(80.0, 200.0)]
+  expect report.statuses() == [:no_direct_path, :used, :inconsistent, :used, :used]
+  expect not report.pings[0].is_too_short and report.positions[0].misfits[0] is none
+  [only] = report.disagreements else panic("one ping disagrees")
+  expect only.ping == 2 and only.against == [1, 3, 4] and only.position == 0
+  expect only.metres.is_near(30.0, 0.001)
+}
+
+test "three pings that only agree in pairs are all in doubt" {
+  good = pings_at(80.0, 200.0)
+  report = corrected([good[0], good[1], ping_of("C", 260.0)])
+  expect report.positions.size == 6 and report.places().has((80.0, 200.0))
+  expect report.statuses() == [:inconsistent, :inconsistent, :inconsistent]
+}
+
+test "rings that don't meet give their gap and no position" {
+  report = corrected([ping_of("A", 100.0), ping_of("B", 170.0)])
+  expect report.positions.is_empty() and report.statuses() == [:inconsistent, :inconsistent]
+  [only] = report.disagreements else panic("there's one pair")
+  expect only.ping == 0 and only.against == [1] and only.metres.is_near(400.0 - 60.0 - 150.0, 0.001)
+}
+
+test "a lone ping gives a range, and a fix may have no pings" {
+  report = corrected([ping_of("A", 100.0)])
+  expect report.positions.is_empty() and report.statuses() == [:used]
+  expect report.pings[0].paths.map(path => path.across.round_to(3)) == [60.0]
+  expect corrected([]).pings.is_empty()
+}
+
+test "above a beacon, a ping may be early by the tolerance and no more" {
+  others = pings_at(0.0, 0.0)[1..].map(ping => ping)
+  close = corrected([ping_of("A", 79.1)] + others)
+  expect close.places() == [(0.0, 0.0)] and close.pings[0].status == :used
+  early = corrected([ping_of("A", 78.9)] + others)
+  expect early.pings[0].status == :no_direct_path and early.pings[0].is_too_short
+}
+
+type Corner = Int where 0 <= it <= 3
+type Metres = Int where 1 <= it <= 2500
+
+test "whatever is heard, the statuses and the disagreements tell one story" (
+  heard: [(Corner, Metres); 6],
+) {
+  pings = heard[..each(1, 3, 6)].map(((i, range)) => ping_of("ABCD"[i..i + 1], F64(range)))
+  report = corrected(pings)
+  expect report.pings.size == pings.size
+  for at, ping in report.pings {
+    expect ping.beacon == pings[at].beacon and ping.seconds == pings[at].seconds
+    is_accused = report.disagreements.any(item => {
+      item.ping == at or (item.position is none and item.against.has(at))
+    })
+
+    expect (ping.status == :inconsistent) == is_accused
+  }
+}
