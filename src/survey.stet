@@ -52,7 +52,7 @@ pub fn Survey.beacon(self, ping: Ping) -> read Beacon {
 
 pub fn parse(source: [u8]) -> Survey {
   file = json.decode_strict<SurveyFile>(source, accepts_non_finite: false) catch e {
-    fail Invalid { message: if e.path.is_empty() { "{e.reason}" } else { "{e.path}: {e.reason}" } }
+    fail Invalid { message: "{place_of(e, source)}: {e.reason}" }
   }
 
   profile = file.profile.map(measured => Sample { depth: measured.depth, speed: measured.speed })
@@ -79,6 +79,12 @@ pub fn parse(source: [u8]) -> Survey {
   }
 
   Survey { sea, tolerance: file.tolerance, beacons: file.beacons, fixes: file.fixes }
+}
+
+fn place_of(error: json.Error, source: [u8]) -> Text {
+  if not error.path.is_empty() { return error.path }
+  offset = error.offset else return "the survey"
+  "line {source.first_items(offset).count(byte => byte == '\n') + 1}"
 }
 
 pub fn check_depth(sea: Water, depth: Depth, what: Str) {

@@ -48,6 +48,10 @@ test "a misspelled or missing field is refused" {
   expect refusal(`"depth": 20, `, "") == "fixes[0].depth: is needed"
 }
 
+test "a syntax error gives its line" {
+  expect refusal(`"east": 300,`, `"east": 300`).starts_with("line 3: ")
+}
+
 test "damaged input is read or refused, without a panic" (position: u16, new_byte: u8?) {
   var input = copy valid.bytes
   index = Int(position) % input.size

@@ -1,0 +1,55 @@
+// These tests run the real main, and the real C code, on a simulated machine.
+import json
+import server/scenarios { CommandResult, run_command }
+
+const example: Str = embed "../examples/fjord.json"
+const example_report: Str = embed "../examples/fjord.txt"
+
+fn with_tool(scene: fn()) {
+  scenarios.run(main, autostart: false, files: [("fjord.json", example)], scene)
+}
+
+// The example's times were worked out separately, for a robot at (750, 420) and then (300, -200).
+test "the example's report, from a file or from standard input" with scenarios {
+  with_tool(() => {
+    expect run_command("fjord.json") == CommandResult { stdout: example_report }
+    expect run_command("-", input: example) == CommandResult { stdout: example_report }
+  })
+}
+
+test "JSON has the same positions and pings" with scenarios {
+  with_tool(() => {
+    output = json.parse(run_command("--json fjord.json").stdout)
+    first = output.at("fixes").item(0)
+    second = output.at("fixes").item(1)
+    expect first.at("positions").item(0).at("east").float().is_near(750.0, 0.01)
+    expect first.at("disagreements").item(0).at("ping").int() == 3
+    expect second.at("positions").items().count() == 2
+    expect second.at("pings").items().map(ping => copy ping.at("status").text())
+      == ["used", "used", "no_direct_path"]
+  })
+}
+
+test "a fix with no position says why" with scenarios {
+  with_tool(() => {
+    apart = run_command("-", input: example.replace("0.433175", "0.1")).stdout
+    expect apart.contains("Fix 10:15, at depth 6 m: no position, as the ranges don't meet\n")
+    expect apart.contains("disagreement: the rings of pings 1 (A) and 2 (B) are 436.")
+    early = run_command("-", input: example.replace("0.433175", "0.01")).stdout
+    expect early.contains("no position, as too few beacons give a range\n")
+    expect early.contains("no direct path  none: quicker than the vertical path\n")
+  })
+}
+
+test "a bad survey exits with 1, and a missing file or a bad option with 2" with scenarios {
+  with_tool(() => {
+    expect run_command("-", input: example.replace("118", "121")) == CommandResult {
+      exit_code: 1,
+      stderr: "bent-sound: beacons[0].depth: 121 m is below the seabed, at 120 m\n",
+    }
+
+    expect run_command("x")
+      == CommandResult { exit_code: 2, stderr: "bent-sound: \"x\": no such file or folder\n" }
+    expect run_command("--fast fjord.json").exit_code == 2
+  })
+}

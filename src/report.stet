@@ -1,0 +1,79 @@
+// Writes the results as text for people, or as JSON for programs.
+import json { Json }
+import unicode
+import ./corrections { Disagreement, FixReport, PingReport }
+
+pub data Report { fixes: List<FixReport> }
+
+Report is Json
+
+pub fn Report.as_json(self) -> Text { json.encode(self) + "\n" }
+
+pub fn Report.as_text(self) -> Text {
+  var sections = @fixes.map(fix => fix_text(fix))
+  sections.push(totals_text(@fixes))
+  sections.join("\n")
+}
+
+// Pings and positions are numbered from 1 here, and from 0 in JSON.
+fn fix_text(fix: FixReport) -> Text {
+  var text = "Fix {fix.name}, at depth {fix.depth} m: {outcome(fix)}\n"
+  for at, position in fix.positions {
+    text.add("  position {at + 1}: east {metres(position.east)}, north {metres(position.north)}\n")
+  }
+
+  var rows: List<List<Text>> = [["ping", "beacon", "seconds", "status", "corrected range (m)"]]
+  for at, ping in fix.pings {
+    rows.push(["{at + 1}", ping.beacon, "{ping.seconds}", ping.status.words, ranges_text(ping)])
+  }
+
+  if not fix.pings.is_empty() {
+    for line in unicode.format_table(rows, []).lines() { text.add("  {line}\n") }
+  }
+
+  for item in fix.disagreements { text.add("  {disagreement_text(fix, item)}\n") }
+  text
+}
+
+fn outcome(fix: FixReport) -> Text {
+  match fix.positions.size {
+    0 if fix.disagreements.is_empty() => "no position, as too few beacons give a range"
+    0 => "no position, as the ranges don't meet"
+    1 => "1 position"
+    else => "{fix.positions.size} possible positions"
+  }
+}
+
+fn ranges_text(ping: PingReport) -> Text {
+  ranges = ping.paths.map(path => metres(path.range))
+  match ranges.size {
+    0 if ping.is_too_short => "none: quicker than the vertical path"
+    0 => "none: no path in the water takes this time"
+    1..=3 => ranges.join(" or ")
+    else => "{ranges[0]} to {ranges[ranges.size - 1]}, by {ranges.size} paths"
+  }
+}
+
+fn disagreement_text(fix: FixReport, item: Disagreement) -> Text {
+  ping = ping_name(fix, item.ping)
+  others = item.against.map(other => ping_name(fix, other)).join(", ")
+  amount = metres(item.metres.abs())
+  position = item.position
+    else return "disagreement: the rings of pings {ping} and {others} are {amount} m apart"
+  way = if item.metres > 0.0 { "long" } else { "short" }
+  "disagreement: ping {ping} is {amount} m too {way} for position {position + 1}, from {others}"
+}
+
+fn ping_name(fix: FixReport, ping: Size) -> Text { "{ping + 1} ({fix.pings[ping].beacon})" }
+
+fn totals_text(fixes: [FixReport]) -> Text {
+  statuses = fixes.flat_map(fix => fix.pings.map(ping => ping.status))
+  counts = corrections.Status.all.map(kind => {
+    "{statuses.count(status => status == kind)} {kind.words}"
+  })
+
+  "Pings: {counts.join(", ")}\n"
+}
+
+// Rounding first keeps a tiny negative number from printing as -0.00.
+fn metres(amount: F64) -> Text { amount.round_to(2).to_fixed(2) }
