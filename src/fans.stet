@@ -92,7 +92,7 @@ pub fn Route.turns_below(self) -> Int {
 }
 
 // The part of the route that crosses whole layers. In a band, it's shorter for a steeper ray.
-pub fn Route.crossings(self, legs: Legs) -> Span {
+fn Route.crossings(self, legs: Legs) -> Span {
   Span {}
     .plus(legs.between, F64(1 + 2 * @swings))
     .plus(there_and_back(legs.above?.crossing, @turns_above()))
@@ -100,12 +100,18 @@ pub fn Route.crossings(self, legs: Legs) -> Span {
 }
 
 // The part of the route inside the layers that turn it. In a band, it's longer for a steeper ray.
-pub fn Route.turns(self, legs: Legs) -> Span {
+fn Route.turns(self, legs: Legs) -> Span {
   there_and_back(legs.above?.turn, @turns_above())
     .plus(there_and_back(legs.below?.turn, @turns_below()))
 }
 
 pub fn Route.span(self, legs: Legs) -> Span { @crossings(legs).plus(@turns(legs)) }
+
+// Returns the least and the most that the route can cover, for any ray of one band from `flat` to
+// `steep`. The whole may rise and fall several times on the way, but each part only goes one way.
+pub fn Route.bounds(self, flat: Legs, steep: Legs) -> (Span, Span) {
+  (@crossings(steep).plus(@turns(flat)), @crossings(flat).plus(@turns(steep)))
+}
 
 fn there_and_back(leg: Span?, times: Int) -> Span {
   if times == 0 { return Span {} }

@@ -105,12 +105,9 @@ fn Search.divide(
   @divide(band, unsettled, middle, steep, edit found)
 }
 
-// Crossings only get quicker as a ray steepens, and turns only get slower. So every ray between
-// `flat` and `steep` takes a time between these two.
 fn time_bounds(route: Route, flat: Legs, steep: Legs) -> (F64, F64) {
-  quickest = route.crossings(steep).seconds + route.turns(flat).seconds
-  slowest = route.crossings(flat).seconds + route.turns(steep).seconds
-  (quickest - time_rounding, slowest + time_rounding)
+  (least, most) = route.bounds(flat, steep)
+  (least.seconds - time_rounding, most.seconds + time_rounding)
 }
 
 // Returns the fewest and the most swings with which the route could take the time.

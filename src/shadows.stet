@@ -1,0 +1,69 @@
+// Finds the distances from a beacon at which no direct path reaches a given depth.
+import ./arcs { Legs }
+import ./fans { Band, Route }
+import ./water { Column, Water }
+
+// A stretch of distances across the map, in metres.
+pub data Shadow { from: F64, to: F64 }
+
+// A shadow's edges are found to within this many metres, and a narrower shadow is left out.
+const resolution = 0.05
+
+// The distances that no path has been seen to reach yet, in order and without overlaps.
+type Darkness { shadows: List<Shadow> }
+
+// Returns the shadows out to `farthest`, nearest first.
+pub fn between(sea: Water, from: F64, to: F64, farthest: F64) -> List<Shadow> {
+  column = sea.column(from, to)
+  if fans.has_level_path(column) { return [] }
+
+  var darkness = Darkness { shadows: [Shadow { from: 0.0, to: farthest }] }
+  for band in fans.bands(column) {
+    flat = band.trace(column, fans.flattest_sine)
+    steep = band.trace(column, band.steepest_sine())
+    for first in band.routes() {
+      var route = copy first
+      while darkness.overlaps(route.bounds(flat, steep).0.across, farthest) {
+        darkness.sweep(column, band, route, flat, steep)
+        if not band.has_swings() { break }
+        route.swings += 1
+      }
+    }
+  }
+
+  darkness.shadows.filter(shadow => shadow.to - shadow.from >= resolution)
+}
+
+// Lights all that a route reaches. It reaches every distance between those of any two of its rays,
+// and the rays between them are only traced if they might reach into a shadow as well. Going
+// breadth first lights the most with the fewest rays.
+fn Darkness.sweep(edit self, column: Column, band: Band, route: Route, flat: Legs, steep: Legs) {
+  var pairs = Deque<(Legs, Legs)>()
+  pairs.push_back((flat, steep))
+  while pairs.pop_front() is some((a, b)) {
+    (one, other) = (route.span(a).across, route.span(b).across)
+    @light(min(one, other), max(one, other))
+    (least, most) = route.bounds(a, b)
+    if @overlaps(least.across + resolution, most.across - resolution) {
+      middle = band.trace(column, (a.ray.sine + b.ray.sine) / 2.0)
+      pairs.push_back((a, middle))
+      pairs.push_back((middle, b))
+    }
+  }
+}
+
+fn Darkness.overlaps(self, from: F64, to: F64) -> Bool {
+  next = @shadows.partition_point(shadow => shadow.to <= from)
+  from < to and next < @shadows.size and @shadows[next].from < to
+}
+
+fn Darkness.light(edit self, from: F64, to: F64) {
+  if not @overlaps(from, to) { return }
+  start = @shadows.partition_point(shadow => shadow.to <= from)
+  end = @shadows.partition_point(shadow => shadow.from < to)
+  before = Shadow { from: @shadows[start].from, to: from }
+  after = Shadow { from: to, to: @shadows[end - 1].to }
+  @shadows.remove_range(start, end)
+  if after.from < after.to { @shadows.insert(start, after) }
+  if before.from < before.to { @shadows.insert(start, before) }
+}

@@ -1,0 +1,89 @@
+import ./marching { march }
+import ./paths
+import ./waters { DepthStep, SpeedStep, channel, depth_at, fjord, layered, water_of }
+
+test "uniform water and a channel's axis have no shadows" {
+  sea = water_of([(0.0, 1500.0), (100.0, 1500.0)])
+  expect between(sea, 100.0, each(0.0, 99.999, 100.0), 1e7).is_empty()
+  expect between(channel(), 40.0, 40.0, 1e7).is_empty()
+}
+
+// In one gradient, rays are circles around the height at which the speed would be 0.
+test "a shadow begins where the ray that grazes the seabed arrives" {
+  sea = water_of([(0.0, 1450.0), (120.0, 1474.0)])
+  radius = 1474.0 / 0.2
+  edge = (radius.powi(2) - (radius - 20.0).powi(2)).sqrt()
+    + (radius.powi(2) - (radius - 100.0).powi(2)).sqrt()
+  [shadow] = between(sea, 100.0, 20.0, 5000.0) else panic("there's one shadow")
+  expect shadow.from.is_near(edge, resolution) and shadow.to == 5000.0
+  expect between(sea, 100.0, 20.0, edge - 1.0).is_empty()
+}
+
+test "a channel lights distant zones, with shadows between them" {
+  found = between(channel(), 95.0, 20.0, 6000.0)
+  expect found.size >= 2 and found[0].to < found[1].from
+}
+
+test "lighting splits, trims and removes shadows" {
+  var darkness = Darkness { shadows: [Shadow { from: 0.0, to: 100.0 }] }
+  for (from, to) in [(10.0, 20.0), (30.0, 40.0), (50.0, 60.0), (15.0, 55.0), (90.0, 200.0)] {
+    darkness.light(from, to)
+  }
+
+  expect darkness.shadows == [Shadow { from: 0.0, to: 10.0 }, Shadow { from: 60.0, to: 90.0 }]
+}
+
+type Tenths = Int where 1 <= it <= 25
+
+test "no path ends in a shadow" (
+  speeds: [SpeedStep; 6],
+  from: DepthStep,
+  to: DepthStep,
+  tenths: Tenths,
+) {
+  sea = layered(speeds)
+  found = between(sea, depth_at(from), depth_at(to), 4000.0)
+  for path in paths.taking(sea, depth_at(from), depth_at(to), F64(tenths) / 10.0) {
+    expect not found.any(shadow => shadow.from + resolution < path.across < shadow.to - resolution)
+  }
+}
+
+test "the slowest direct path ends at the edge of the shadow, when it is marched" {
+  sea = fjord()
+  [shadow] = between(sea, 118.0, 6.0, 3000.0) else panic("there's one shadow")
+  var lit = 0.1, dark = 2.0
+  for _ in 0..30 {
+    seconds = (lit + dark) / 2.0
+    if paths.taking(sea, 118.0, 6.0, seconds).is_empty() { dark = seconds } else { lit = seconds }
+  }
+
+  last = paths.taking(sea, 118.0, 6.0, lit - 1e-4)[0]
+  marched =
+    march(sea.samples, 118.0, last.degrees.to_radians(), last.seconds) else panic("it's direct")
+  expect marched.end.across.is_near(shadow.from, 0.2)
+}
+
+type Hundreds = Int where 1 <= it <= 20
+
+test "a place that's clear of the shadows has a path to near it" (
+  speeds: [SpeedStep; 6],
+  from: DepthStep,
+  to: DepthStep,
+  hundreds: Hundreds,
+) {
+  sea = layered(speeds)
+  across = 100.0 * F64(hundreds)
+  found = between(sea, depth_at(from), depth_at(to), 4000.0)
+  if found.any(shadow => shadow.from - 10.0 < across < shadow.to + 10.0) { return }
+
+  // Try a time for about every 5 m, from quicker than any path in this water to slower than any.
+  range = across.hypot(depth_at(from) - depth_at(to))
+  var seconds = range / 1510.0, is_reached = false
+  while seconds < (range + 10.0) / 1400.0 and not is_reached {
+    is_reached = paths.taking(sea, depth_at(from), depth_at(to), seconds)
+      .any(path => path.across.is_near(across, 10.0))
+    seconds += 0.003
+  }
+
+  expect is_reached
+}
