@@ -1,0 +1,51 @@
+// One gradient, with two beacons 2 km apart. At 20 m, each one's shadow begins at 1752.55 m.
+fn two_beacons(fixes: Str = "") -> Survey {
+  survey.parse("""
+    \{"profile": [\{"depth": 0, "speed": 1450}, \{"depth": 120, "speed": 1474}],
+     "beacons": [\{"name": "A", "east": 500000, "north": 6800000, "depth": 100},
+                 \{"name": "B", "east": 502000, "north": 6800700, "depth": 100}],
+     "fixes": [{fixes}]}
+    """)
+}
+
+test "each cell counts the beacons whose shadow hasn't begun" {
+  site = two_beacons()
+  grid = map_at(site, 20.0, [], each(none, 3000.0)).grid
+  for row, counts in grid.rows {
+    for column, count in counts {
+      center = grid.center(row, column)
+      expect count == site.beacons.count(beacon => beacon.point().distance(center) < 1752.55)
+    }
+  }
+
+  expect [0, 1, 2].all(count => grid.rows.any(counts => counts.has(count)))
+}
+
+type Offset = Int where -50_000 <= it <= 50_000
+type Margin = Int where 0 <= it <= 100_000
+
+test "the map takes in every beacon and position, and follows shadows past its corners" (
+  east: Offset,
+  north: Offset,
+  margin: Margin?,
+) {
+  site = two_beacons()
+  robot = Point { east: 500_000.0 + F64(east), north: 6_800_000.0 + F64(north) }
+  drawn = map_at(site, 20.0, [robot], margin.map(metres => F64(metres)))
+  grid = drawn.grid
+  expect grid.rows.size <= 39 and grid.rows[0].size <= 39
+  for point in [robot, site.beacons[0].point(), site.beacons[1].point()] {
+    (row, column) = grid.cell_of(point)
+    expect 0 <= row < grid.rows.size and 0 <= column < grid.rows[0].size
+    expect grid.center(row, column).distance(point) <= 0.71 * grid.cell
+  }
+
+  expect grid.north_west.distance(grid.center(grid.rows.size - 1, grid.rows[0].size - 1))
+    < drawn.farthest
+}
+
+test "the usual depth is the middle one" {
+  fixes = [90, 5, 30].map(depth => "\{\"name\": \"x\", \"depth\": {depth}, \"pings\": []}")
+  expect usual_depth(two_beacons(fixes.join(","))) == 30.0
+  expect usual_depth(two_beacons()) is none
+}
