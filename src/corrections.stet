@@ -43,6 +43,11 @@ pub fn correct_all(site: Survey) -> List<FixReport> {
   reports
 }
 
+// Returns every position of every fix.
+pub fn places(fixes: [FixReport]) -> List<Point> {
+  fixes.flat_map(fix => fix.positions.map(found => Point { east: found.east, north: found.north }))
+}
+
 fn correct(site: Survey, fix: Fix) -> FixReport {
   var traced = List<Traced>()
   for ping in fix.pings { traced.push(trace_ping(site, fix.depth, ping)) }

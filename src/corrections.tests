@@ -27,19 +27,19 @@ fn pings_at(east: F64, north: F64) -> List<Ping> {
 
 fn FixReport.statuses(self) -> List<Status> { @pings.map(ping => ping.status) }
 
-fn FixReport.places(self) -> List<(F64, F64)> {
+fn FixReport.rounded(self) -> List<(F64, F64)> {
   @positions.map(position => (position.east.round_to(2), position.north.round_to(2))).sorted()
 }
 
 test "good pings give the robot's position" {
   report = corrected(pings_at(80.0, 200.0))
-  expect report.places() == [(80.0, 200.0)] and report.disagreements.is_empty()
+  expect report.rounded() == [(80.0, 200.0)] and report.disagreements.is_empty()
   expect report.statuses() == [:used, :used, :used, :used]
 }
 
 test "two pings give two positions, and both are used" {
   report = corrected(pings_at(80.0, 200.0)[..2])
-  expect report.places() == [(80.0, -200.0), (80.0, 200.0)]
+  expect report.rounded() == [(80.0, -200.0), (80.0, 200.0)]
   expect report.statuses() == [:used, :used]
 }
 
@@ -47,7 +47,7 @@ test "a late ping is inconsistent, and one from a shadow has no direct path" {
   good = pings_at(80.0, 200.0)
   late = ping_of("B", 320.0.hypot(200.0).hypot(80.0) + 30.0)
   report = corrected([Ping { beacon: "A", seconds: 9.0 }, good[0], late, good[2], good[3]])
-  expect report.places() == [(80.0, 200.0)]
+  expect report.rounded() == [(80.0, 200.0)]
   expect report.statuses() == [:no_direct_path, :used, :inconsistent, :used, :used]
   expect not report.pings[0].is_too_short and report.positions[0].misfits[0] is none
   [only] = report.disagreements else panic("one ping disagrees")
@@ -58,7 +58,7 @@ test "a late ping is inconsistent, and one from a shadow has no direct path" {
 test "three pings that only agree in pairs are all in doubt" {
   good = pings_at(80.0, 200.0)
   report = corrected([good[0], good[1], ping_of("C", 260.0)])
-  expect report.positions.size == 6 and report.places().has((80.0, 200.0))
+  expect report.positions.size == 6 and report.rounded().has((80.0, 200.0))
   expect report.statuses() == [:inconsistent, :inconsistent, :inconsistent]
 }
 
@@ -79,7 +79,7 @@ test "a lone ping gives a range, and a fix may have no pings" {
 test "above a beacon, a ping may be early by the tolerance and no more" {
   others = pings_at(0.0, 0.0)[1..].map(ping => ping)
   close = corrected([ping_of("A", 79.1)] + others)
-  expect close.places() == [(0.0, 0.0)] and close.pings[0].status == :used
+  expect close.rounded() == [(0.0, 0.0)] and close.pings[0].status == :used
   early = corrected([ping_of("A", 78.9)] + others)
   expect early.pings[0].status == :no_direct_path and early.pings[0].is_too_short
 }

@@ -3,20 +3,45 @@ import cli
 import io
 import system
 import ./corrections
+import ./coverage
 import ./report { Report }
-import ./survey
+import ./survey { Survey }
+import ./water { Depth }
+
+type Margin = F64 where 0.0 <= it <= 1e7, "must be from 0 to 10000000 metres"
 
 // Corrects an underwater robot's acoustic ranges for sound bending through layered water.
 data Options {
   survey: cli.FileOrDash,  // a JSON file, or - for standard input
   json: Bool,              // print JSON, with every path's details
+  map_depth: List<Depth>,  // map this depth, and not the robot's median depth
+  map_margin: Margin?,     // how far the map reaches past the beacons and positions
 }
 
-Options is cli.Cli { survey as "SURVEY" }
+Options is cli.Cli {
+  survey as "SURVEY"
+  map_depth as "--map-depth METRES"
+  map_margin as "--map-margin METRES"
+}
+
+fn map_depths(site: Survey, asked: [Depth]) -> List<F64> {
+  var depths = List<F64>()
+  for depth in asked {
+    survey.check_depth(site.sea, depth, "--map-depth")
+    depths.push(depth)
+  }
+
+  if depths.is_empty() and coverage.usual_depth(site) is some(depth) { depths.push(depth) }
+  depths
+}
 
 fn run(options: Options) -> Text {
   site = survey.parse(io.reader_or_stdin(options.survey.path()).read_all())
-  results = Report { fixes: corrections.correct_all(site) }
+  depths = map_depths(site, options.map_depth)
+  fixes = corrections.correct_all(site)
+  places = corrections.places(fixes)
+  maps = depths.map(depth => coverage.map_at(site, depth, places, options.map_margin))
+  results = Report { fixes, maps }
   if options.json { results.as_json() } else { results.as_text() }
 }
 

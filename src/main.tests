@@ -30,6 +30,30 @@ test "JSON has the same positions and pings" with scenarios {
   })
 }
 
+test "other depths can be mapped, down to the seabed" with scenarios {
+  with_tool(() => {
+    arguments = "--json --map-depth 2 --map-depth 120 --map-margin 0 fjord.json"
+    output = json.parse(run_command(arguments).stdout)
+    expect output.at("maps").items().map(drawn => drawn.at("depth").float()) == [2.0, 120.0]
+    expect output.at("maps").item(0).at("grid").at("cell").float() == 40.0
+    expect run_command("--map-depth 121 fjord.json") == CommandResult {
+      exit_code: 1,
+      stderr: "bent-sound: --map-depth: 121 m is below the seabed, at 120 m\n",
+    }
+
+    expect run_command("--map-margin -1 fjord.json").exit_code == 2
+  })
+}
+
+test "a survey with no fixes is only mapped at a depth that's asked for" with scenarios {
+  with_tool(() => {
+    plan = example.cut_text(`"fixes"`).0 + `"fixes": []}`
+    totals = "Pings: 0 used, 0 inconsistent, 0 no direct path\n"
+    expect run_command("-", input: plan) == CommandResult { stdout: totals }
+    expect run_command("--map-depth 6 -", input: plan).stdout.contains("Coverage at depth 6 m")
+  })
+}
+
 test "a fix with no position says why" with scenarios {
   with_tool(() => {
     apart = run_command("-", input: example.replace("0.433175", "0.1")).stdout
