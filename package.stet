@@ -4,4 +4,6 @@ stet 55 sha384:26ddffcae810c9e652173bd82c143449b901fbec22662ef3d37be99e9c436ea6b
 limits src/main.stet
   may read args
 
-foreign src/arcs sandboxed
+// The C code is only arithmetic, and is called tens of times for each ping. In a sandbox, a long
+// dive took from 3 to 80 times as long.
+foreign src/arcs trusted

@@ -20,7 +20,7 @@ pub data Legs { ray: Ray, between: Span, above: Detour?, below: Detour? }
 pub port Arcs {
   // Crosses the layers of `between`, and makes a detour into each side that isn't empty. A side's
   // last sample has to be fast enough to turn the ray, and no other may be faster than `ray.speed`.
-  // It's all one call because a call into the sandbox costs far more than the arithmetic.
+  // It's all one call because tests run the C code in a sandbox, where each call is costly.
   trace(ray: Ray, between: [Sample], above: [Sample], below: [Sample]) readonly -> Legs
     require above.size != 1 and below.size != 1
 
