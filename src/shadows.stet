@@ -6,18 +6,24 @@ import ./water { Column, Water }
 // A stretch of distances across the map, in metres.
 pub data Shadow { from: F64, to: F64 }
 
-// A shadow's edges are found to within this many metres, and a narrower shadow is left out.
-const resolution = 0.05
+// A shadow's edges are found to within this many metres, and a narrower shadow is left out. It
+// grows with the map, since a sound channel can cast another shadow every few hundred metres
+// without end.
+fn resolution(farthest: F64) -> F64 { max(0.05, farthest / 100_000.0) }
 
 // The distances that no path has been seen to reach yet, in order and without overlaps.
-type Darkness { shadows: List<Shadow> }
+type Darkness { shadows: List<Shadow>, resolution: F64 }
 
 // Returns the shadows out to `farthest`, nearest first.
 pub fn between(sea: Water, from: F64, to: F64, farthest: F64) -> List<Shadow> {
   column = sea.column(from, to)
   if fans.has_level_path(column) { return [] }
 
-  var darkness = Darkness { shadows: [Shadow { from: 0.0, to: farthest }] }
+  var darkness = Darkness {
+    shadows: [Shadow { from: 0.0, to: farthest }],
+    resolution: resolution(farthest),
+  }
+
   for band in fans.bands(column) {
     flat = band.trace(column, fans.flattest_sine)
     steep = band.trace(column, band.steepest_sine())
@@ -31,7 +37,7 @@ pub fn between(sea: Water, from: F64, to: F64, farthest: F64) -> List<Shadow> {
     }
   }
 
-  darkness.shadows.filter(shadow => shadow.to - shadow.from >= resolution)
+  darkness.shadows.filter(shadow => shadow.to - shadow.from >= darkness.resolution)
 }
 
 // Lights all that a route reaches. It reaches every distance between those of any two of its rays,
@@ -44,7 +50,7 @@ fn Darkness.sweep(edit self, column: Column, band: Band, route: Route, flat: Leg
     (one, other) = (route.span(a).across, route.span(b).across)
     @light(min(one, other), max(one, other))
     (least, most) = route.bounds(a, b)
-    if @overlaps(least.across + resolution, most.across - resolution) {
+    if @overlaps(least.across + @resolution, most.across - @resolution) {
       middle = band.trace(column, (a.ray.sine + b.ray.sine) / 2.0)
       pairs.push_back((a, middle))
       pairs.push_back((middle, b))

@@ -15,7 +15,7 @@ test "a shadow begins where the ray that grazes the seabed arrives" {
   edge = (radius.powi(2) - (radius - 20.0).powi(2)).sqrt()
     + (radius.powi(2) - (radius - 100.0).powi(2)).sqrt()
   [shadow] = between(sea, 100.0, 20.0, 5000.0) else panic("there's one shadow")
-  expect shadow.from.is_near(edge, resolution) and shadow.to == 5000.0
+  expect shadow.from.is_near(edge, 0.05) and shadow.to == 5000.0
   expect between(sea, 100.0, 20.0, edge - 1.0).is_empty()
 }
 
@@ -25,7 +25,7 @@ test "a channel lights distant zones, with shadows between them" {
 }
 
 test "lighting splits, trims and removes shadows" {
-  var darkness = Darkness { shadows: [Shadow { from: 0.0, to: 100.0 }] }
+  var darkness = Darkness { shadows: [Shadow { from: 0.0, to: 100.0 }], resolution: 0.05 }
   for (from, to) in [(10.0, 20.0), (30.0, 40.0), (50.0, 60.0), (15.0, 55.0), (90.0, 200.0)] {
     darkness.light(from, to)
   }
@@ -44,7 +44,7 @@ test "no path ends in a shadow" (
   sea = layered(speeds)
   found = between(sea, depth_at(from), depth_at(to), 4000.0)
   for path in paths.taking(sea, depth_at(from), depth_at(to), F64(tenths) / 10.0) {
-    expect not found.any(shadow => shadow.from + resolution < path.across < shadow.to - resolution)
+    expect not found.any(shadow => shadow.from + 0.05 < path.across < shadow.to - 0.05)
   }
 }
 
