@@ -18,6 +18,22 @@ pub data Route { starts_up: Bool, ends_up: Bool, swings: Int }
 // An exactly level ray never crosses a uniform layer. This one is as good as level, and does.
 pub const flattest_sine = 1e-30
 
+// A side turns a band's rays at `far` if they cross all the water before it, and none of them can
+// get past it. If there's no such sample, it's because nothing on that side would turn them.
+spec fn turns_at(side: [Sample], far: Size?, band: Band) -> Bool {
+  match far {
+    some(at) => at < side.size
+      and (every sample in side[..at] { not sample.speed > band.speed })
+      and band.limit is some(limit)
+      and band.speed < limit <= side[at].speed
+    none => every sample in side { not sample.speed > band.speed }
+  }
+}
+
+spec fn turns_in_the_water(band: Band, column: Column) -> Bool {
+  turns_at(column.above, band.above, band) and turns_at(column.below, band.below, band)
+}
+
 // Returns the first sample that's faster than `speed`.
 fn turning_sample(side: [Sample], speed: F64) -> Size? {
   for at, sample in side {
@@ -28,6 +44,8 @@ fn turning_sample(side: [Sample], speed: F64) -> Size? {
 }
 
 fn band_from(column: Column, speed: F64) -> Band {
+  claim identical(result.speed, speed) and turns_in_the_water(result, column)
+
   above = turning_sample(column.above, speed)
   below = turning_sample(column.below, speed)
   var limit: F64? = none
@@ -41,6 +59,15 @@ fn band_from(column: Column, speed: F64) -> Band {
 
 // Returns the bands from the flattest ray that joins the two depths to the vertical one.
 pub fn bands(column: Column) -> List<Band> {
+  claim every band in result { turns_in_the_water(band, column) }
+
+  // No ray falls between two bands, or beyond the last.
+  claim every i in 1..result.size {
+    result[i - 1].limit is some(limit) and identical(limit, result[i].speed)
+  }
+
+  claim result.size > 0 and result[result.size - 1].limit is none
+
   var speed = column.between.map(sample => sample.speed).max() else panic("a column has two ends")
   var found = List<Band>()
   loop {
@@ -57,6 +84,12 @@ pub fn Band.steepest_sine(self) -> F64 {
 
 // Returns the band's routes that have no swings. Each can take swings if `has_swings`.
 pub fn Band.routes(self) -> List<Route> {
+  claim every route in result {
+    route.swings == 0
+      and (if route.starts_up { @above is not none })
+      and (if route.ends_up { @below is not none })
+  }
+
   var routes = List<Route>()
   for starts_up in [false, true] {
     for ends_up in [false, true] {

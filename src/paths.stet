@@ -28,6 +28,7 @@ type Search { column: Column, is_from_below: Bool, seconds: F64 }
 // Returns the direct paths from one depth to another that take this long, shortest range first.
 pub fn taking(sea: Water, from: F64, to: F64, seconds: F64) -> List<Path> {
   require seconds > 0.0
+  claim every path in result { path.stays_in(sea) }
 
   search = Search { column: sea.column(from, to), is_from_below: from > to, seconds }
   var found = List<Path>()
@@ -40,8 +41,13 @@ pub fn taking(sea: Water, from: F64, to: F64, seconds: F64) -> List<Path> {
     search.divide(band, band.routes(), flat, steep, edit found)
   }
 
-  distinct_ranges(found)
+  distinct = distinct_ranges(found)
+  if not distinct.all(path => path.stays_in(sea)) { panic("a band's rays turn inside the water") }
+  distinct
 }
+
+// The depths of the turns come from the C code, and are compared to the millimetre.
+pub fn Path.stays_in(self, sea: Water) -> Bool { sea.holds(@shallowest) and sea.holds(@deepest) }
 
 // Returns the path straight up or down, which is the quickest between two depths.
 pub fn vertical(sea: Water, from: F64, to: F64) -> Path {

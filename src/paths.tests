@@ -29,6 +29,13 @@ test "a path that would dip under the seabed or over the surface isn't found" {
   expect taking(falling, bottom - 100.0, bottom - 20.0, seconds).size == count
 }
 
+test "the last check rejects a path that leaves the water" {
+  path = vertical(fjord(), 120.0, 0.0)
+  expect path.stays_in(fjord())
+  expect not Path { ..path, shallowest: -0.001 }.stays_in(fjord())
+  expect not Path { ..path, deepest: each(120.001, F64.nan()) }.stays_in(fjord())
+}
+
 test "a robot in the fresh layer is in shadow beyond a certain range" {
   expect taking(fjord(), 118.0, 2.0, 0.5).size == 1
   expect taking(fjord(), 118.0, 2.0, 1.0).is_empty()

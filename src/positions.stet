@@ -53,6 +53,17 @@ fn roughness(all: [Ring], point: Point, tolerance: F64) -> F64 {
 
 // Keeps each point that's separate from all those kept before it.
 fn one_of_each(points: [Point], tolerance: F64) -> List<Point> {
+  // A point is only left out if one that's kept is within the tolerance of it.
+  claim every point in points {
+    any other in result {
+      identical(other, point) or not are_separate(point, other, tolerance)
+    }
+  }
+
+  claim every i in 0..result.size {
+    every j in 0..i { are_separate(result[i], result[j], tolerance) }
+  }
+
   var kept = List<Point>()
   for point in points {
     if kept.all(other => are_separate(point, other, tolerance)) { kept.push(point) }
