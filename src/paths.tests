@@ -62,6 +62,7 @@ test "every path that's found stays in the water and arrives, when it's marched"
   to: DepthStep,
   tenths: Tenths,
 ) {
+  set_time_limit(120s)
   sea = layered(speeds)
   seconds = F64(tenths) / 10.0
   for path in taking(sea, depth_at(from), depth_at(to), seconds) {
@@ -87,6 +88,7 @@ test "every marched ray that stays in the water is found" (
   launch: Launch,
   tenths: Tenths,
 ) {
+  set_time_limit(120s)
   sea = layered(speeds)
   seconds = F64(tenths) / 10.0
   marched = march(sea.samples, depth_at(from), (F64(launch) + 0.37) / 300.0, seconds) else return

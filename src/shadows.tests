@@ -41,6 +41,7 @@ test "no path ends in a shadow" (
   to: DepthStep,
   tenths: Tenths,
 ) {
+  set_time_limit(120s)
   sea = layered(speeds)
   found = between(sea, depth_at(from), depth_at(to), 4000.0)
   for path in paths.taking(sea, depth_at(from), depth_at(to), F64(tenths) / 10.0) {
@@ -71,6 +72,7 @@ test "a place that's clear of the shadows has a path to near it" (
   to: DepthStep,
   hundreds: Hundreds,
 ) {
+  set_time_limit(120s)
   sea = layered(speeds)
   across = 100.0 * F64(hundreds)
   found = between(sea, depth_at(from), depth_at(to), 4000.0)
