@@ -13,3 +13,18 @@
 4. When the ranges allow two separate positions, both are reported.
 5. Every ping is listed exactly once, as used, inconsistent or lacking a direct path.
 6. A ping that's listed as used agrees with every position that's reported for it.
+
+## Other rules that a user would notice
+- Depths are rounded to the millimetre. The profile may be in any order, but no depth may repeat.
+- Speeds aren't extrapolated, so a profile has to start at depth 0 and reach the seabed.
+- A value that no sea could give makes the whole survey invalid: a depth outside 0 to 11,000 m, a speed outside 1000 to 2000 m/s, a coordinate past 10,000 km, a time that isn't above 0 and at most 150 s, or a tolerance outside 0.01 to 1000 m.
+- So does an unknown field or beacon, a repeated beacon name, a name that's blank or has control characters, a survey with no beacons, or a beacon, robot or map below the seabed.
+- A path may touch the surface or the seabed, and a beacon may stand on the seabed.
+- Paths whose ranges are within 1 cm of each other are listed as one.
+- A ping that's quicker than the vertical path, by no more than the tolerance, is given that path.
+- A fix may have several pings from one beacon. They have one vote between them, as do beacons that are within the tolerance of each other on the map.
+- A position is the least-squares fit, unless that misses a ping by more than the tolerance and a nearby point doesn't. The best fit is listed first.
+- In a fix with no position, two pings whose rings can't meet are both inconsistent. Any other ping with a path is used, since it still gives a corrected range.
+- A map's cell is judged at its center, by the count of beacons alone and not by how well they're placed.
+- A shadow's edges are found to 5 cm, or to a hundred-thousandth of the map's diagonal if that's more. A narrower shadow is left out.
+- A survey with no fixes is only mapped at the depths that `--map-depth` gives.

@@ -1,3 +1,63 @@
 # Bent Sound Ranging
 
 Corrects an underwater robot's acoustic ranges for sound bending through layered fjord water, and marks places where no direct path is found.
+
+Sound speed is taken to change linearly between the depths that you give, so a ping follows an arc through each layer. The arcs are traced in C, with the GNU C library's `asin`, `log1p` and `hypot`. The command searches for every direct path that takes each ping's time, including those that turn back or swing along a sound channel, and fits positions to their ranges.
+
+## Running it
+It needs a C compiler and glibc.
+
+    stet build
+    tmp/main examples/fjord.json
+    tmp/main --json --map-depth 2 --map-depth 60 --map-margin 3000 examples/fjord.json
+
+The first prints [examples/fjord.txt](examples/fjord.txt), which ends with a map, and begins:
+
+    Fix 10:00, at depth 6 m: 1 position
+      position 1: east 750.00, north 420.00
+      ping  beacon  seconds   status        corrected range (m)
+      1     A       0.585547  used          866.86
+      2     B       0.309678  used          458.41
+      3     C       0.310177  used          459.11
+      4     D       0.45      inconsistent  666.23
+      disagreement: ping 4 (D) is 40.36 m too long for position 1, from 1 (A), 2 (B), 3 (C)
+
+It exits with 0 if it made a report, even one with no positions, with 1 for an invalid survey or a map below its seabed, with 2 for a bad option or a file that can't be read, and with 3 if output was lost.
+
+## The survey
+A survey is a JSON file like [examples/fjord.json](examples/fjord.json), or `-` for standard input. Lengths are in metres, and depths count down from the surface.
+
+| Field | Meaning |
+|-|-|
+| `profile` | Each `depth` and its sound `speed` in m/s, from depth 0 to the seabed. |
+| `seabed` | Optional. The depth of the flat seabed, which is the profile's deepest by default. |
+| `tolerance` | Optional. How far a range may be off and still agree with a position. It's 1 by default. |
+| `beacons` | Each one's `name`, `east`, `north` and `depth`. |
+| `fixes` | For each place where the robot listened: a `name`, its `depth` and its `pings`. A ping has a `beacon` and a one-way time in `seconds`. |
+
+## The report
+- **A corrected range** is the straight line from the beacon to the robot. A ping has several if several paths take its time.
+- **The positions** are the places that the most beacons agree on, and at least two. All that tie are reported, unless they're within the tolerance of each other. So two beacons, or several in a line, give a position and its mirror image.
+- **A ping** has no direct path if none takes its time. Otherwise it's used if it agrees with every position of its fix, and inconsistent if it doesn't. Three beacons that only agree in pairs are all inconsistent, since nothing says which is wrong.
+- **A disagreement** says how far a ping misses a position, or if there's no position, how far apart two pings' rings stay.
+- **The map** shows how many beacons have a direct path to each place, and the distances at which each has none. It's drawn at the robot's median depth, or at each `--map-depth`.
+
+`--json` adds every ping's misfit at every position, and each path's extent on the map (`across`), curved `length`, launch angle below the horizontal (`degrees`), `turns`, and `shallowest` and `deepest` points. It counts pings and positions from 0.
+
+[NOTES.md](NOTES.md) has the open questions and the finer rules.
+
+## What's proved, checked and tested
+**Proved,** of the results before they're printed:
+- Every fix is listed, and each of its pings exactly once, in order, with one status.
+- A ping is marked as lacking a direct path exactly when no path is listed for it. In a fix that has positions, any other ping is used exactly when its listed misfit at every position is within the tolerance. Working out the misfits is only tested.
+- When nearby positions are merged, one is only dropped for another within the tolerance of it, and those that remain are separate. Finding the positions is only tested.
+- The rays that are searched come in bands with no gaps between them. A band only offers a turn above or below where the water on that side is fast enough to turn all of its rays. Cutting the water at the two depths, and tracing the rays, are only tested.
+
+**Checked on every search:** each path that's found stays between the surface and the seabed, to the millimetre. If one didn't, the program would stop.
+
+**Tested:** the paths are compared with textbook formulas, and in generated water with a step-by-step integration of the ray equations, both ways: each path that's found arrives, and each ray that arrives is found. The shadows are compared with the paths. Positions are tried on generated beacons and noise, and test/large.py follows a dive of 3000 fixes with late and lost pings. Reading the survey, the disagreements, the map and the printing are only tested.
+
+The C code runs in the program's own process. Nothing is proved about it, and the proofs assume that it leaves the program's memory alone.
+
+## Speed
+That dive's 18,000 pings take 0.3 s. Time grows with the number of paths, which is large in a sound channel. In one, a profile of 1000 noisy samples took 0.3 s a ping, and a fix from 100 km away took over 20 s and gave 100,000 positions. A fix can take many minutes if its pings have thousands of paths each, or if it has hundreds of pings that disagree.
