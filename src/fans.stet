@@ -101,7 +101,12 @@ pub fn Band.routes(self) -> List<Route> {
   routes
 }
 
-pub fn Band.has_swings(self) -> Bool { @above is not none and @below is not none }
+pub fn Band.has_swings(self) -> Bool {
+  // A swing turns on both sides, so it would leave the water if either couldn't turn it.
+  claim if @above is none or @below is none { not result }
+
+  @above is not none and @below is not none
+}
 
 pub fn Band.trace(self, column: Column, sine: F64) -> Legs {
   Arcs.trace(
