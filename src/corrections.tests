@@ -1,16 +1,24 @@
-// A fix at 20 m, in water whose speed rises by 0.2 m/s for each metre down to a seabed at 120 m.
-// Beacons A to D stand at 100 m, on the corners of a 400 m square.
-fn corrected(pings: [Ping]) -> FixReport {
+import ./marching { march }
+import ./waters { samples_of }
+
+// One fix at 20 m. Beacons A to D stand at 100 m, on the corners of a square with this side.
+fn corrected_in(profile: Str, side: F64, pings: [Ping], tolerance: F64) -> FixReport {
   listed = pings.map(ping => `{"beacon": "` + ping.beacon + `", "seconds": ` + "{ping.seconds}}")
   site = survey.parse("""
-    \{"profile": [\{"depth": 0, "speed": 1450}, \{"depth": 120, "speed": 1474}],
+    \{"profile": [{profile}], "tolerance": {tolerance},
      "beacons": [\{"name": "A", "east": 0, "north": 0, "depth": 100},
-                 \{"name": "B", "east": 400, "north": 0, "depth": 100},
-                 \{"name": "C", "east": 0, "north": 400, "depth": 100},
-                 \{"name": "D", "east": 400, "north": 400, "depth": 100}],
+                 \{"name": "B", "east": {side}, "north": 0, "depth": 100},
+                 \{"name": "C", "east": 0, "north": {side}, "depth": 100},
+                 \{"name": "D", "east": {side}, "north": {side}, "depth": 100}],
      "fixes": [\{"name": "one", "depth": 20, "pings": [{listed.join(", ")}]}]}
     """)
   correct_all(site)[0]
+}
+
+// A 400 m square, in water whose speed rises by 0.2 m/s for each metre down to a seabed at 120 m.
+fn corrected(pings: [Ping], tolerance: F64 = 1.0) -> FixReport {
+  profile = `{"depth": 0, "speed": 1450}, {"depth": 120, "speed": 1474}`
+  corrected_in(profile, 400.0, pings, tolerance)
 }
 
 // The textbook's travel time over a straight-line range, in that water.
@@ -78,10 +86,55 @@ test "a lone ping gives a range, and a fix may have no pings" {
 
 test "above a beacon, a ping may be early by the tolerance and no more" {
   others = pings_at(0.0, 0.0)[1..].map(ping => ping)
-  close = corrected([ping_of("A", 79.1)] + others)
+  tolerance = each(0.1, 1.0, 10.0)
+  close = corrected([ping_of("A", 80.0 - 0.9 * tolerance)] + others, tolerance)
   expect close.rounded() == [(0.0, 0.0)] and close.pings[0].status == :used
-  early = corrected([ping_of("A", 78.9)] + others)
+  expect close.pings[0].paths.map(path => path.range) == [80.0] and not close.pings[0].is_too_short
+  early = corrected([ping_of("A", 80.0 - 1.1 * tolerance)] + others, tolerance)
   expect early.pings[0].status == :no_direct_path and early.pings[0].is_too_short
+}
+
+test "two ranges give a position if each is off by less than the survey's tolerance" {
+  tolerance = each(0.1, 1.0, 10.0)
+  midway = 200.0.hypot(80.0)
+  close = corrected(["A", "B"].map(name => ping_of(name, midway - 0.9 * tolerance)), tolerance)
+  expect close.rounded() == [(200.0, 0.0)] and close.statuses() == [:used, :used]
+  apart = corrected(["A", "B"].map(name => ping_of(name, midway - 1.1 * tolerance)), tolerance)
+  expect apart.positions.is_empty() and apart.statuses() == [:inconsistent, :inconsistent]
+}
+
+test "with no position, two pings are used if each is within the tolerance of one range" {
+  tolerance = each(0.1, 1.0, 10.0)
+  close = corrected([ping_of("A", 200.0), ping_of("A", 200.0 + 1.9 * tolerance)], tolerance)
+  expect close.positions.is_empty() and close.disagreements.is_empty()
+  expect close.statuses() == [:used, :used]
+  apart = corrected([ping_of("A", 200.0), ping_of("A", 200.0 + 2.1 * tolerance)], tolerance)
+  expect apart.statuses() == [:inconsistent, :inconsistent]
+}
+
+test "each of a ping's paths gives its own positions" {
+  channel = samples_of([(0.0, 1500.0), (50.0, 1460.0), (200.0, 1510.0)])
+  profile = channel.map(at => "\{\"depth\": {at.depth}, \"speed\": {at.speed}}")
+  pings = [Ping { beacon: "A", seconds: 2.0 }, Ping { beacon: "B", seconds: 2.0 }]
+  report = corrected_in(profile.join(", "), 4000.0, pings, 0.01)
+  found = report.pings[0].paths
+  expect found.size > 1 and report.statuses() == [:used, :used]
+  for path in found {
+    marched = march(channel, 100.0, path.degrees.to_radians(), 2.0) else panic("direct")
+    expect marched.end.depth.is_near(20.0, 0.01) and marched.end.across.is_near(path.across, 0.01)
+  }
+
+  // Every ring around A crosses every ring around B, once on each side.
+  expect report.positions.size == 2 * found.size * found.size
+  for a in found {
+    for b in found {
+      east = (a.across.powi(2) - b.across.powi(2)) / 8000.0 + 2000.0
+      north = (a.across.powi(2) - east.powi(2)).sqrt()
+      for side in [north, -north] {
+        expect report.positions.any(at => (at.east - east).hypot(at.north - side) < 0.001)
+      }
+    }
+  }
 }
 
 type Corner = Int where 0 <= it <= 3

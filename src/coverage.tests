@@ -21,6 +21,41 @@ test "each cell counts the beacons whose shadow hasn't begun" {
   expect [0, 1, 2].all(count => grid.rows.any(counts => counts.has(count)))
 }
 
+test "the map is lit again beyond a shadow that ends" {
+  site = survey.parse("""
+    \{"profile": [\{"depth": 0, "speed": 1500}, \{"depth": 10, "speed": 1480},
+                 \{"depth": 40, "speed": 1460}, \{"depth": 100, "speed": 1490}],
+     "beacons": [\{"name": "A", "east": 0, "north": 0, "depth": 95}], "fixes": []}
+    """)
+  drawn = map_at(site, 20.0, [], 3000.0)
+  shadow = drawn.beacons[0].shadows[0]
+  var lit_beyond = 0
+  for row, counts in drawn.grid.rows {
+    for column, count in counts {
+      center = drawn.grid.center(row, column)
+      distance = center.east.hypot(center.north)
+      is_dark = drawn.beacons[0].shadows.any(dark => dark.from < distance and distance < dark.to)
+      expect count == if is_dark { 0 } else { 1 }
+      if distance > shadow.to { lit_beyond += count }
+    }
+  }
+
+  expect lit_beyond > 100
+}
+
+test "a beacon reaches both edges of each shadow, and nothing between them" {
+  beacon = BeaconCoverage {
+    beacon: "A",
+    at: Point { east: 10.0, north: 7.0 },
+    shadows: [Shadow { from: 0.0, to: 20.0 }, Shadow { from: 50.0, to: 60.0 }],
+  }
+
+  reached = [0.0, 0.1, 19.9, 20.0, 35.0, 50.0, 50.1, 59.9, 60.0, 99.0].filter(
+    distance => beacon.reaches(Point { east: 10.0, north: 7.0 + distance })
+  )
+  expect reached == [0.0, 20.0, 35.0, 50.0, 60.0, 99.0]
+}
+
 type Offset = Int where -50_000 <= it <= 50_000
 type Margin = Int where 0 <= it <= 100_000
 
