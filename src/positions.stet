@@ -1,5 +1,5 @@
 // Finds every position that the most beacons agree on.
-import ./rings { Point, Ring }
+import ./rings { Overlap, Point, Ring }
 
 // Two places that are within the tolerance of each other count as one.
 pub fn are_separate(a: Point, b: Point, tolerance: F64) -> Bool { a.distance(b) > tolerance }
@@ -10,24 +10,81 @@ pub fn agrees(ring: Ring, point: Point, tolerance: F64) -> Bool {
 
 // Returns the positions best fit first. There are none unless two separate beacons agree.
 pub fn locate(all: [Ring], tolerance: F64) -> List<Point> {
-  var best = List<Point>(), most = 2
+  one_of_each(
+    best_fits(all, tolerance).sorted_by(point => roughness(all, point, tolerance)),
+    tolerance,
+  )
+}
+
+// The points with the most votes so far, and how many each has.
+type Leaders { points: List<Point> = [], votes: Int = 2 }
+
+fn Leaders.offer(edit self, point: Point, votes: Int) {
+  if votes > @votes {
+    @points.clear()
+    @votes = votes
+  }
+
+  if votes == @votes { @points.push(point) }
+}
+
+// Returns the points that the most beacons agree on. One place is usually listed many times.
+fn best_fits(all: [Ring], tolerance: F64) -> List<Point> {
+  overlaps = all_overlaps(all, tolerance)
+  var best = Leaders {}
+  var votes_inside = List.filled(overlaps.size, 0)  // of each overlap's own fit, if that's in it
+  for at, overlap in overlaps {
+    point = settle(all, overlap.start(), best.votes, tolerance) else continue
+    votes = support(all, point, tolerance)
+    best.offer(point, votes)
+    if overlap.holds(point) { votes_inside[at] = votes }
+  }
+
+  // Those fits can miss a place, if a bad ping or a beacon's echoes draw them away from it. But a
+  // region where some rings all agree has a corner of one of their overlaps on its edge.
+  for at, overlap in overlaps {
+    for corner in overlap.corners() {
+      votes = support(all, corner, tolerance)
+      if votes < best.votes or votes <= votes_inside[at] { continue }
+      agreed =
+        all.filter(ring => agrees(ring, corner, tolerance)).map(ring => ring.narrowed_to(corner))
+      if votes == best.votes {
+        if best.points.any(point => overlap.holds(point)) { continue }
+        if best.points.any(point => are_joined(agreed, point, corner, tolerance)) { continue }
+      }
+
+      point = refit(agreed, overlap, corner, tolerance)
+      best.offer(point, support(all, point, tolerance))
+    }
+  }
+
+  best.points
+}
+
+fn all_overlaps(all: [Ring], tolerance: F64) -> List<Overlap> {
+  var found = List<Overlap>()
   for i, a in all {
     for b in all[..i] {
-      if not are_separate(a.center, b.center, tolerance) { continue }
-      for start in rings.crossings(a, b, tolerance) {
-        point = settle(all, start, most, tolerance) else continue
-        votes = support(all, point, tolerance)
-        if votes > most {
-          best.clear()
-          most = votes
-        }
-
-        if votes == most { best.push(point) }
+      if are_separate(a.center, b.center, tolerance) {
+        found.append(rings.overlaps(a, b, tolerance))
       }
     }
   }
 
-  one_of_each(best.sorted_by(point => roughness(all, point, tolerance)), tolerance)
+  found
+}
+
+// Whether the rings that agree on a corner also agree on a point, in the same region of the map.
+// Halfway to a mirror image, they don't.
+fn are_joined(agreed: [Ring], point: Point, corner: Point, tolerance: F64) -> Bool {
+  halfway = point.halfway_to(corner)
+  agreed.all(ring => agrees(ring, point, tolerance) and agrees(ring, halfway, tolerance))
+}
+
+// Returns a point in the overlap that suits the rings that agree on this corner of it.
+fn refit(agreed: [Ring], overlap: Overlap, corner: Point, tolerance: F64) -> Point {
+  if rings.fit(agreed, corner, tolerance) is some(point) and overlap.holds(point) { return point }
+  corner
 }
 
 // Fits as many rings as it can near `start`, giving up the farthest first, but keeps `fewest`.
@@ -43,12 +100,14 @@ fn settle(all: [Ring], start: Point, fewest: Int, tolerance: F64) -> Point? {
 // Counts the beacons that agree with a point. Pings from one place on the map have one vote between
 // them, so that a beacon's echoes can't outvote the others.
 fn support(all: [Ring], point: Point, tolerance: F64) -> Int {
-  centers = all.filter(ring => agrees(ring, point, tolerance)).map(ring => ring.center)
+  centers = all.filter_map(ring => if agrees(ring, point, tolerance) { ring.center } else { none })
   one_of_each(centers, tolerance).size
 }
 
-fn roughness(all: [Ring], point: Point, tolerance: F64) -> F64 {
-  all.filter(ring => agrees(ring, point, tolerance)).sum(ring => ring.misfit(point).powi(2))
+// Orders the fits. One that leaves out a ping is worse, however closely it suits the others.
+fn roughness(all: [Ring], point: Point, tolerance: F64) -> (Int, F64) {
+  agreed = all.filter(ring => agrees(ring, point, tolerance))
+  (all.size - agreed.size, agreed.sum(ring => ring.misfit(point).powi(2)))
 }
 
 // Keeps each point that's separate from all those kept before it.

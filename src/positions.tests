@@ -84,6 +84,96 @@ test "there's no position without two separate beacons that agree" {
   expect locate([one, heard(corners[1], robot, -5.0)], 1.0).is_empty()
 }
 
+// Each ring is a beacon's east, north and drop, and a range.
+fn rings_of(listed: [(F64, F64, F64, F64)]) -> List<Ring> {
+  listed.map(((east, north, drop, range)) => Ring {
+    center: at(east, north),
+    drop,
+    ranges: [range],
+  })
+}
+
+fn worst_miss(all: [Ring], point: Point) -> F64 {
+  all.map(ring => ring.misfit(point).abs()).max() else panic("there's a ring")
+}
+
+test "a beacon's echoes don't crowd out the only other beacon" {
+  all = rings_of([
+    (20.0, -280.0, 10.0, 20.669),
+    (300.0, 200.0, 10.0, 575.862),
+    (300.0, 200.0, 10.0, 575.325),
+    (300.0, 200.0, 10.0, 576.082),
+  ])
+  [point] = locate(all, 1.0) else panic("the first ring all but touches the third")
+  expect worst_miss([all[0], all[2]], point) <= 1.0
+}
+
+test "a bad ping doesn't hide two rings that all but touch, one inside the other" {
+  all = rings_of([
+    (400.0, 0.361, 10.0, 697.181),
+    (200.0, -0.05, 10.0, 490.814),
+    (180.0, 0.843, 30.0, 469.78),
+  ])
+  found = locate(all, 1.0)
+  expect not found.is_empty() and found.all(point => worst_miss(all[1..], point) <= 1.0)
+}
+
+test "three rings that only agree at the edge of the tolerance outvote each pair" {
+  all = rings_of([
+    (-60.0, 400.0, 70.0, 458.267),
+    (-320.0, 280.0, 30.0, 579.237),
+    (240.0, 0.0, 70.0, 92.954),
+  ])
+  found = locate(all, 5.0)
+  expect are_near(found, [at(198.0, 34.0), at(189.4, 16.7)], 0.5)
+  expect found.all(point => worst_miss(all, point) <= 5.0)
+}
+
+test "a second place that every beacon allows is reported, though it fits worse" {
+  all = rings_of([
+    (-160.0, -320.0, 10.0, 17.174),
+    (-80.0, 280.0, 30.0, 605.915),
+    (-80.0, 60.0, 30.0, 388.01),
+    (-180.0, -100.0, 10.0, 226.83),
+  ])
+  [best, other] = locate(all, 5.0) else panic("there's one on each side of the first beacon")
+  expect best.distance(at(-145.48, -322.26)) < 0.01
+  expect other.east < -165.0 and worst_miss(all, other) <= 5.0
+}
+
+test "an echo doesn't draw a position over to its mirror image" {
+  all = rings_of([
+    (-240.0, -0.146, 10.0, 456.228),
+    (-240.0, -0.146, 10.0, 456.651),
+    (-180.0, 0.031, 30.0, 397.203),
+    (-180.0, 0.031, 30.0, 397.635),
+  ])
+  found = locate(all, 0.1)
+  expect found.size == 4 and found.any(point => worst_miss([all[0], all[2]], point) <= 0.1)
+}
+
+test "a place isn't mistaken for another that the same pings allow by other paths" {
+  (a, b) = (at(2.0, 2.0), at(0.0, 0.0))
+  echo = Ring { center: a, drop: 2.0, ranges: [2.0] }
+  both = Ring { ..echo, ranges: [2.0, 5.6] }
+  found = locate([echo, echo, Ring { ..both, center: b }, echo, both], 1.0)
+  expect found.any(point => point.east < 0.0 and point.north < 0.0)
+}
+
+test "a fit that suits every ping is preferred to a closer one that leaves out an echo" {
+  all = [(100.0, 400.0, 0.4), (375.0, -50.0, 0.0), (50.0, 0.0, 0.0), (100.0, 400.0, -0.7)].map(
+    ((east, north, error)) => heard(at(east, north), at(225.0, 400.0), error)
+  )
+  [point] = locate(all, 1.0) else panic("the two fits are half a metre apart")
+  expect worst_miss(all, point) <= 1.0
+}
+
+test "a wide patch that the beacons agree on is still one position" {
+  // The robot is all but straight above the second beacon, whose ring is then a disc.
+  all = rings_of([(0.0, 0.0, 0.0, 300.0), (300.0, 0.0, 100.0, 100.0), (600.0, 9.0, 0.0, 300.0)])
+  expect locate(all, 1.0).size == 1
+}
+
 type Step = Int where -20 <= it <= 20
 type Noise = Int where -9 <= it <= 9
 
@@ -112,5 +202,68 @@ test "with errors inside the tolerance, every position agrees with every beacon"
   for point in found {
     agreed = all.filter(ring => ring.misfit(point).abs() <= 1.0).map(ring => ring.center)
     expect all.all(ring => agreed.has(ring.center))
+  }
+}
+
+// A plain model of rule 4, which looks at every half metre of a small map and fits nothing.
+type Cell = (Int, Int)
+
+fn middle_of(cell: Cell) -> Point { at(F64(cell.0) / 2.0, F64(cell.1) / 2.0) }
+
+fn beacons_within(all: [Ring], point: Point, tolerance: F64) -> Int {
+  var beacons = List<Point>()
+  for ring in all {
+    distance =
+      (point.east - ring.center.east).hypot(point.north - ring.center.north).hypot(ring.drop)
+    if ring.ranges.any(range => (range - distance).abs() <= tolerance) {
+      beacons.push_unique(ring.center)
+    }
+  }
+
+  beacons.size
+}
+
+// The cells that a robot could drift to from these points, while this many beacons nearly agree.
+fn regions_around(points: [Point], all: [Ring], votes: Int, cells: [Cell]) -> Set<Cell> {
+  var pending = cells.filter(cell => points.any(point => point.distance(middle_of(cell)) <= 1.5))
+  var reached = Set.of(pending)
+  while pending.pop() is some((column, row)) {
+    for step in 0..9 {
+      next = (column + step % 3 - 1, row + step / 3 - 1)
+      if not reached.has(next) and beacons_within(all, middle_of(next), 1.5) >= votes {
+        reached.add(next)
+        pending.push(next)
+      }
+    }
+  }
+
+  reached
+}
+
+type Near = Int where -3 <= it <= 3
+type Beacon = Int where 0 <= it <= 3
+type Decimetres = Int where 0 <= it <= 100
+
+test "whatever is heard, each region that the most beacons agree on has a position" (
+  beacons: [(Near, Near, Beacon); 4],
+  pings: [(Beacon, Decimetres, Decimetres?); 5],
+) {
+  set_time_limit(120s)
+  all = pings.map(((beacon, one, other)) => {
+    (east, north, depth) = beacons[beacon]
+    drop = 2.0 * F64(depth)
+    ranges = [one, other else one].map(more => drop + F64(more) / 10.0).sorted()
+    Ring { center: at(2.0 * F64(east), 2.0 * F64(north)), drop, ranges }
+  })
+
+  found = locate(all, 1.0)
+  votes = if found.first() is some(best) { beacons_within(all, best, 1.000001) } else { 1 }
+  expect found.all(point => votes >= 2 and beacons_within(all, point, 1.000001) == votes)
+  cells = List.filled_by(91 * 91, i => (i % 91 - 45, i / 91 - 45))
+  reached = regions_around(found, all, votes, cells)
+  for cell in cells {
+    here = beacons_within(all, middle_of(cell), 0.99)
+    expect here <= votes
+    if here == votes and votes >= 2 { expect reached.has(cell) }
   }
 }

@@ -1,4 +1,5 @@
 // The geometry of corrected ranges. At the robot's known depth, a range is a ring around a beacon.
+import arrays
 
 // A place on the map, in metres.
 pub data Point { east: F64, north: F64 }
@@ -11,25 +12,47 @@ pub fn Point.distance(self, other: Point) -> F64 {
   (@east - other.east).hypot(@north - other.north)
 }
 
+pub fn Point.halfway_to(self, other: Point) -> Point {
+  Point { east: (@east + other.east) / 2.0, north: (@north + other.north) / 2.0 }
+}
+
 // The straight line from the beacon to a robot at this point.
-pub fn Ring.distance(self, point: Point) -> F64 {
-  east = point.east - @center.east
-  north = point.north - @center.north
-  (east * east + north * north + @drop * @drop).sqrt()
+pub fn Ring.distance(self, point: Point) -> F64 { slant(@center, @drop, point) }
+
+fn slant(center: Point, drop: F64, point: Point) -> F64 {
+  east = point.east - center.east
+  north = point.north - center.north
+  (east * east + north * north + drop * drop).sqrt()
 }
 
 // How much longer the ping's nearest range is than the distance to this point. It's measured along
 // the slant, since above a beacon a tiny error in range is a large one on the map.
 pub fn Ring.misfit(self, point: Point) -> F64 {
   distance = @distance(point)
-  next = @ranges.partition_point(range => range < distance)
-  longer = @ranges[min(next, @ranges.size - 1)] - distance
-  shorter = @ranges[max(next - 1, 0)] - distance
-  if longer.abs() < shorter.abs() { longer } else { shorter }
+  @range_nearest(distance) - distance
 }
 
-// A range that's no longer than the drop puts the robot straight above or below the beacon.
-fn Ring.radius(self, range: F64) -> F64 {
+// Returns the ring with only the range that best suits this point.
+pub fn Ring.narrowed_to(self, point: Point) -> Ring {
+  Ring { center: @center, drop: @drop, ranges: [@range_nearest(@distance(point))] }
+}
+
+fn Ring.range_nearest(self, distance: F64) -> F64 {
+  next = @ranges.partition_point(range => range < distance)
+  longer = @ranges[min(next, @ranges.size - 1)]
+  shorter = @ranges[max(next - 1, 0)]
+  if (longer - distance).abs() < (shorter - distance).abs() { longer } else { shorter }
+}
+
+// One of a ping's ranges.
+type Circle { center: Point, drop: F64, range: F64 }
+
+fn Ring.circle(self, range: F64) -> Circle { Circle { center: @center, drop: @drop, range } }
+
+// The radius on the map, if the range were `more` metres longer. A range that's no longer than the
+// drop puts the robot straight above or below the beacon.
+fn Circle.radius(self, more: F64) -> F64 {
+  range = @range + more
   if range <= @drop { 0.0 } else { ((range - @drop) * (range + @drop)).sqrt() }
 }
 
@@ -38,48 +61,111 @@ fn Ring.radius(self, range: F64) -> F64 {
 pub fn gap(a: Ring, b: Ring, slack: F64) -> F64 {
   var least = F64.infinity()
   for range_a in a.ranges {
-    for range_b in b.ranges { least = min(least, gap_at(a, range_a, b, range_b, slack)) }
+    for range_b in b.ranges {
+      least = min(least, gap_at(a.circle(range_a), b.circle(range_b), slack))
+    }
   }
 
   least
 }
 
-fn gap_at(a: Ring, range_a: F64, b: Ring, range_b: F64, slack: F64) -> F64 {
+fn gap_at(a: Circle, b: Circle, slack: F64) -> F64 {
   baseline = a.center.distance(b.center)
-  outer_a = a.radius(range_a + slack)
-  outer_b = b.radius(range_b + slack)
+  outer_a = a.radius(slack)
+  outer_b = b.radius(slack)
   apart = baseline - outer_a - outer_b
-  nested = max(a.radius(range_a - slack) - outer_b, b.radius(range_b - slack) - outer_a) - baseline
+  nested = max(a.radius(-slack) - outer_b, b.radius(-slack) - outer_a) - baseline
   max(max(apart, nested), 0.0)
 }
 
-// Returns a point on each side of the baseline wherever two pings' rings cross, or come within the
-// tolerance of crossing. These are only starting points for a fit.
-pub fn crossings(a: Ring, b: Ring, tolerance: F64) -> List<Point> {
+// The patch of the map that's within the tolerance of one range from each of two pings, on one side
+// of their baseline. `side` is 1 on its left and -1 on its right.
+pub type Overlap { a: Circle, b: Circle, side: F64, tolerance: F64 }
+
+// Returns an overlap on each side wherever two pings' rings cross, or come within the tolerance of
+// crossing.
+pub fn overlaps(a: Ring, b: Ring, tolerance: F64) -> List<Overlap> {
   require a.center != b.center
 
-  baseline = a.center.distance(b.center)
-  east = (b.center.east - a.center.east) / baseline
-  north = (b.center.north - a.center.north) / baseline
-  var points = List<Point>()
+  var found = List<Overlap>()
   for range_a in a.ranges {
     for range_b in b.ranges {
-      if gap_at(a, range_a, b, range_b, tolerance) > 0.0 { continue }
-      square_a = a.radius(range_a).powi(2)
-      along = (square_a - b.radius(range_b).powi(2) + baseline * baseline) / (2.0 * baseline)
-
-      // A fit that starts on a line of beacons can't leave it, so never start there.
-      aside = max(square_a - along * along, tolerance * tolerance).sqrt()
-      for side in [aside, -aside] {
-        points.push(Point {
-          east: a.center.east + along * east - side * north,
-          north: a.center.north + along * north + side * east,
-        })
+      if gap_at(a.circle(range_a), b.circle(range_b), tolerance) > 0.0 { continue }
+      for side in [1.0, -1.0] {
+        found.push(Overlap { a: a.circle(range_a), b: b.circle(range_b), side, tolerance })
       }
     }
   }
 
-  points
+  found
+}
+
+// Where the two ranges cross. It's only a starting point for a fit, and is outside the patch if
+// they don't quite meet.
+pub fn Overlap.start(self) -> Point {
+  baseline = @baseline()
+  radius = @a.radius(0.0)
+  along = baseline.along(radius, @b.radius(0.0))
+
+  // A fit that starts on a line of beacons can't leave it, so never start there.
+  aside = max(radius * radius - along * along, @tolerance * @tolerance).sqrt()
+  baseline.point(along, @side * aside)
+}
+
+// Where the patch's edges meet, just far enough inside it that rounding can't put them outside.
+pub fn Overlap.corners(self) -> [Point; 4] {
+  baseline = @baseline()
+  slack = @tolerance - 1e-6
+  arrays.map(
+    [(-slack, -slack), (-slack, slack), (slack, -slack), (slack, slack)],
+    ((more_a, more_b)) => baseline.meeting(@a.radius(more_a), @b.radius(more_b), @side),
+  )
+}
+
+// A point that's within the tolerance of the baseline counts as being on both sides.
+pub fn Overlap.holds(self, point: Point) -> Bool {
+  (@a.range - slant(@a.center, @a.drop, point)).abs() <= @tolerance
+    and (@b.range - slant(@b.center, @b.drop, point)).abs() <= @tolerance
+    and @side * @baseline().aside(point) >= -@tolerance
+}
+
+fn Overlap.baseline(self) -> Baseline { Baseline.between(@a.center, @b.center) }
+
+// The line from one beacon to another. `east` and `north` make up one metre along it.
+type Baseline { from: Point, length: F64, east: F64, north: F64 }
+
+fn Baseline.between(from: Point, to: Point) -> Baseline {
+  length = from.distance(to)
+  Baseline {
+    from,
+    length,
+    east: (to.east - from.east) / length,
+    north: (to.north - from.north) / length,
+  }
+}
+
+fn Baseline.point(self, along: F64, aside: F64) -> Point {
+  Point {
+    east: @from.east + along * @east - aside * @north,
+    north: @from.north + along * @north + aside * @east,
+  }
+}
+
+fn Baseline.aside(self, point: Point) -> F64 {
+  (point.north - @from.north) * @east - (point.east - @from.east) * @north
+}
+
+// How far along the line the circles with these radii around its two ends cross.
+fn Baseline.along(self, near: F64, far: F64) -> F64 {
+  (near * near - far * far + @length * @length) / (2.0 * @length)
+}
+
+// Where those circles cross on one side. If they don't, it's the point of the smaller one that's
+// nearest the other, since a small ring may lie wholly within the tolerance of a larger one.
+fn Baseline.meeting(self, near: F64, far: F64, side: F64) -> Point {
+  (center, radius) = if near <= far { (0.0, near) } else { (@length, far) }
+  offset = min(max(@along(near, far) - center, -radius), radius)
+  @point(center + offset, side * ((radius - offset) * (radius + offset)).sqrt())
 }
 
 // Returns a point near `start` that's within the tolerance of every ring, if there is one.
