@@ -5,11 +5,56 @@ import ./rings { Overlap, Point, Ring }
 pub fn are_separate(a: Point, b: Point, tolerance: F64) -> Bool { a.distance(b) > tolerance }
 
 pub fn agrees(ring: Ring, point: Point, tolerance: F64) -> Bool {
+  claim if tolerance < F64.infinity() {
+    result == any range in ring.ranges { (range - ring.distance(point)).abs() <= tolerance }
+  }
+
   ring.misfit(point).abs() <= tolerance
+}
+
+pub spec fn are_all_separate(points: [Point], tolerance: F64) -> Bool {
+  every i in 0..points.size {
+    every j in 0..i { are_separate(points[i], points[j], tolerance) }
+  }
+}
+
+// Each kept point is one of the points, and each of those is kept or is close to one that is.
+spec fn stand_for(kept: [Point], points: [Point], tolerance: F64) -> Bool {
+  (every one in kept {
+    any point in points { identical(one, point) }
+  })
+    and every point in points {
+      any one in kept {
+        identical(one, point) or not are_separate(point, one, tolerance)
+      }
+    }
+}
+
+pub spec fn is_fixed_by_two(all: [Ring], point: Point, tolerance: F64) -> Bool {
+  any a in all {
+    any b in all {
+      are_separate(a.center, b.center, tolerance)
+        and agrees(a, point, tolerance)
+        and agrees(b, point, tolerance)
+    }
+  }
 }
 
 // Returns the positions best fit first. There are none unless two separate beacons agree.
 pub fn locate(all: [Ring], tolerance: F64) -> List<Point> {
+  claim are_all_separate(result, tolerance)
+  claim every point in result { is_fixed_by_two(all, point, tolerance) }
+  claim every point in result {
+    have_votes(result, support(all, point, tolerance), all, tolerance)
+  }
+
+  claim every overlap in all_overlaps(all, tolerance) {
+    every corner in overlap.corners() { is_matched(corner, result, all, tolerance) }
+  }
+
+  // Merging invents no position, and only drops one for another that's within the tolerance.
+  claim stand_for(result, best_fits(all, tolerance), tolerance)
+
   one_of_each(
     best_fits(all, tolerance).sorted_by(point => roughness(all, point, tolerance)),
     tolerance,
@@ -28,12 +73,42 @@ fn Leaders.offer(edit self, point: Point, votes: Int) {
   if votes == @votes { @points.push(point) }
 }
 
+spec fn Leaders.are_counted_right(self, all: [Ring], tolerance: F64) -> Bool {
+  have_votes(@points, @votes, all, tolerance) and (@points.size > 0 or @votes == 2)
+}
+
+// A place with this many votes is no position, or has no more than the leaders.
+spec fn Leaders.equal_or_beat(self, votes: Int) -> Bool {
+  votes < 2 or (@points.size > 0 and votes <= @votes)
+}
+
+spec fn have_votes(points: [Point], votes: Int, all: [Ring], tolerance: F64) -> Bool {
+  votes >= 2 and every point in points { support(all, point, tolerance) == votes }
+}
+
+// If two beacons agree on this place, at least as many agree on the first of the points.
+spec fn is_matched(place: Point, points: [Point], all: [Ring], tolerance: F64) -> Bool {
+  votes = support(all, place, tolerance)
+  votes < 2 or (points.size > 0 and support(all, points[0], tolerance) >= votes)
+}
+
 // Returns the points that the most beacons agree on. One place is usually listed many times.
 fn best_fits(all: [Ring], tolerance: F64) -> List<Point> {
+  claim every point in result {
+    have_votes(result, support(all, point, tolerance), all, tolerance)
+  }
+
+  claim every overlap in all_overlaps(all, tolerance) {
+    every corner in overlap.corners() { is_matched(corner, result, all, tolerance) }
+  }
+
   overlaps = all_overlaps(all, tolerance)
   var best = Leaders {}
   var votes_inside = List.filled(overlaps.size, 0)  // of each overlap's own fit, if that's in it
   for at, overlap in overlaps {
+    invariant best.are_counted_right(all, tolerance)
+    invariant every votes in votes_inside { best.equal_or_beat(votes) }
+
     point = settle(all, overlap.start(), best.votes, tolerance) else continue
     votes = support(all, point, tolerance)
     best.offer(point, votes)
@@ -43,7 +118,22 @@ fn best_fits(all: [Ring], tolerance: F64) -> List<Point> {
   // Those fits can miss a place, if a bad ping or a beacon's echoes draw them away from it. But a
   // region where some rings all agree has a corner of one of their overlaps on its edge.
   for at, overlap in overlaps {
-    for corner in overlap.corners() {
+    invariant best.are_counted_right(all, tolerance)
+    invariant every votes in votes_inside { best.equal_or_beat(votes) }
+    invariant every done in overlaps[..at] {
+      every corner in done.corners() { best.equal_or_beat(support(all, corner, tolerance)) }
+    }
+
+    corners = overlap.corners()
+    for i, corner in corners {
+      invariant best.are_counted_right(all, tolerance)
+      invariant every votes in votes_inside { best.equal_or_beat(votes) }
+      invariant every done in overlaps[..at] {
+        every other in done.corners() { best.equal_or_beat(support(all, other, tolerance)) }
+      }
+
+      invariant every other in corners[..i] { best.equal_or_beat(support(all, other, tolerance)) }
+
       votes = support(all, corner, tolerance)
       if votes < best.votes or votes <= votes_inside[at] { continue }
       agreed =
@@ -54,7 +144,8 @@ fn best_fits(all: [Ring], tolerance: F64) -> List<Point> {
       }
 
       point = refit(agreed, overlap, corner, tolerance)
-      best.offer(point, support(all, point, tolerance))
+      fitted = support(all, point, tolerance)
+      if fitted >= votes { best.offer(point, fitted) } else { best.offer(corner, votes) }
     }
   }
 
@@ -100,6 +191,8 @@ fn settle(all: [Ring], start: Point, fewest: Int, tolerance: F64) -> Point? {
 // Counts the beacons that agree with a point. Pings from one place on the map have one vote between
 // them, so that a beacon's echoes can't outvote the others.
 fn support(all: [Ring], point: Point, tolerance: F64) -> Int {
+  claim if result >= 2 { is_fixed_by_two(all, point, tolerance) }
+
   centers = all.filter_map(ring => if agrees(ring, point, tolerance) { ring.center } else { none })
   one_of_each(centers, tolerance).size
 }
@@ -112,16 +205,7 @@ fn roughness(all: [Ring], point: Point, tolerance: F64) -> (Int, F64) {
 
 // Keeps each point that's separate from all those kept before it.
 fn one_of_each(points: [Point], tolerance: F64) -> List<Point> {
-  // A point is only left out if one that's kept is within the tolerance of it.
-  claim every point in points {
-    any other in result {
-      identical(other, point) or not are_separate(point, other, tolerance)
-    }
-  }
-
-  claim every i in 0..result.size {
-    every j in 0..i { are_separate(result[i], result[j], tolerance) }
-  }
+  claim stand_for(result, points, tolerance) and are_all_separate(result, tolerance)
 
   var kept = List<Point>()
   for point in points {

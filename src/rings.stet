@@ -6,7 +6,8 @@ pub data Point { east: F64, north: F64 }
 
 // What one ping allows. `drop` is the difference in depth between the beacon and the robot, and
 // `ranges` has a straight-line range for each direct path that takes the ping's time, ascending.
-pub data Ring { center: Point, drop: F64, ranges: List<F64> } where ranges.size > 0
+pub data Ring { center: Point, drop: F64, ranges: List<F64> }
+  where ranges.size > 0 and ranges.is_sorted()
 
 pub fn Point.distance(self, other: Point) -> F64 {
   (@east - other.east).hypot(@north - other.north)
@@ -28,6 +29,9 @@ fn slant(center: Point, drop: F64, point: Point) -> F64 {
 // How much longer the ping's nearest range is than the distance to this point. It's measured along
 // the slant, since above a beacon a tiny error in range is a large one on the map.
 pub fn Ring.misfit(self, point: Point) -> F64 {
+  claim any range in @ranges { identical(result, range - @distance(point)) }
+  claim every range in @ranges { not (range - @distance(point)).abs() < result.abs() }
+
   distance = @distance(point)
   @range_nearest(distance) - distance
 }
@@ -38,9 +42,18 @@ pub fn Ring.narrowed_to(self, point: Point) -> Ring {
 }
 
 fn Ring.range_nearest(self, distance: F64) -> F64 {
+  claim any range in @ranges { identical(result, range) }
+  claim every range in @ranges { not (range - distance).abs() < (result - distance).abs() }
+
   next = @ranges.partition_point(range => range < distance)
   longer = @ranges[min(next, @ranges.size - 1)]
   shorter = @ranges[max(next - 1, 0)]
+  prove every i in 0..@ranges.size {
+    every j in 0..i { @ranges[j] <= @ranges[i] }
+  }
+
+  prove every range in @ranges[..next] { not (range - distance).abs() < (shorter - distance).abs() }
+  prove every range in @ranges[next..] { not (range - distance).abs() < (longer - distance).abs() }
   if (longer - distance).abs() < (shorter - distance).abs() { longer } else { shorter }
 }
 
