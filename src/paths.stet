@@ -28,7 +28,7 @@ type Search { column: Column, is_from_below: Bool, seconds: F64 }
 // Returns the direct paths from one depth to another that take this long, shortest range first.
 pub fn taking(sea: Water, from: F64, to: F64, seconds: F64) -> List<Path> {
   require seconds > 0.0
-  claim every path in result { path.stays_in(sea) }
+  claim every path in result { path.stays_in(sea) and path.takes(seconds) }
 
   search = Search { column: sea.column(from, to), is_from_below: from > to, seconds }
   var found = List<Path>()
@@ -43,18 +43,26 @@ pub fn taking(sea: Water, from: F64, to: F64, seconds: F64) -> List<Path> {
 
   distinct = distinct_ranges(found)
   if not distinct.all(path => path.stays_in(sea)) { panic("a band's rays turn inside the water") }
+  if not distinct.all(path => path.takes(seconds)) { panic("the search only keeps rays on time") }
   distinct
 }
 
 // The depths of the turns come from the C code, and are compared to the millimetre.
 pub fn Path.stays_in(self, sea: Water) -> Bool { sea.holds(@shallowest) and sea.holds(@deepest) }
 
+// That's twice the search's resolution, and at most 4 mm of range.
+pub fn Path.takes(self, seconds: F64) -> Bool { (@seconds - seconds).abs() <= 2e-6 }
+
 // Returns the path straight up or down, which is the quickest between two depths.
 pub fn vertical(sea: Water, from: F64, to: F64) -> Path {
+  claim result.stays_in(sea) and result.across == 0.0
+
   column = sea.column(from, to)
   band = fans.bands(column).last() else panic("the last band has the vertical ray")
   route = Route { starts_up: false, ends_up: false, swings: 0 }
-  path_of(column, from > to, band.trace(column, 1.0), route)
+  path = path_of(column, from > to, band.trace(column, 1.0), route)
+  if not (path.stays_in(sea) and path.across == 0.0) { panic("a vertical ray doesn't bend") }
+  path
 }
 
 // On a channel's axis there's no end of flatter rays with more swings. Those flatter than this one
@@ -191,9 +199,28 @@ fn path_of(column: Column, is_from_below: Bool, legs: Legs, route: Route) -> Pat
   }
 }
 
+// The path is in the list, or one whose range is within a centimetre of it is.
+spec fn is_listed(path: Path, kept: [Path]) -> Bool {
+  any one in kept {
+    identical(one, path) or (one.range <= path.range and path.range - one.range < 0.01)
+  }
+}
+
 fn distinct_ranges(found: [Path]) -> List<Path> {
+  claim every one in result {
+    any path in found { identical(one, path) }
+  }
+
+  claim every path in found { is_listed(path, result) }
+
   var kept = List<Path>()
-  for path in found.sorted_by(path => path.range) {
+  in_order = found.sorted_by(path => path.range)
+  for at, path in in_order {
+    invariant every done in in_order[..at] { is_listed(done, kept) }
+    invariant every one in kept {
+      any done in in_order[..at] { identical(one, done) }
+    }
+
     if kept.last() is some(last) and path.range - last.range < range_resolution { continue }
     kept.push(path)
   }

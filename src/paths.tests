@@ -36,6 +36,18 @@ test "the last check rejects a path that leaves the water" {
   expect not Path { ..path, deepest: each(120.001, F64.nan()) }.stays_in(fjord())
 }
 
+test "the last check rejects a path that takes another time" {
+  path = vertical(fjord(), 120.0, 0.0)
+  expect path.takes(path.seconds + each(-1e-6, 0.0, 1e-6))
+  expect not path.takes(path.seconds + each(-3e-6, 3e-6, F64.nan()))
+}
+
+test "ranges within a centimetre of one that's kept are listed as one" {
+  path = vertical(fjord(), 120.0, 0.0)
+  found = [130.012, 130.0, 130.024, 130.006, 130.0].map(range => Path { ..path, range })
+  expect distinct_ranges(found).map(kept => kept.range) == [130.0, 130.012, 130.024]
+}
+
 test "a robot in the fresh layer is in shadow beyond a certain range" {
   expect taking(fjord(), 118.0, 2.0, 0.5).size == 1
   expect taking(fjord(), 118.0, 2.0, 1.0).is_empty()
