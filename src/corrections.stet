@@ -1,6 +1,7 @@
 // Turns each fix's travel times into positions, and accounts for every ping.
 import ./paths { Path }
 import ./positions
+import ./promises
 import ./rings { Point, Ring }
 import ./survey { Fix, Ping, Survey }
 
@@ -37,37 +38,11 @@ pub data FixReport {
 // What the search for paths made of one ping. It has a ring exactly if it has paths.
 type Traced { paths: List<Path>, ring: Ring?, is_too_short: Bool }
 
-// Every ping is listed exactly once, in its own place, and so has exactly one status.
-spec fn lists_each_ping(report: FixReport, fix: Fix) -> Bool {
-  report.name == fix.name and report.pings.size == fix.pings.size and every i in 0..fix.pings.size {
-    report.pings[i].beacon == fix.pings[i].beacon
-      and report.pings[i].seconds == fix.pings[i].seconds
-  }
-}
-
-spec fn is_within(position: Position, ping: Int, tolerance: F64) -> Bool {
-  0 <= ping < position.misfits.size
-    and position.misfits[ping] is some(misfit)
-    and -tolerance <= misfit <= tolerance
-}
-
-// A ping lacks a direct path exactly if none is listed. Otherwise, if there are positions, it's
-// used exactly if it's within the tolerance of them all.
-spec fn is_fair(ping: PingReport, at: Int, found: [Position], tolerance: F64) -> Bool {
-  (ping.status == :no_direct_path) == (ping.paths.size == 0)
-    and if ping.paths.size > 0 and found.size > 0 {
-      (ping.status == :used) == every position in found { is_within(position, at, tolerance) }
-    }
-}
-
-spec fn is_fair_to_all(report: FixReport, tolerance: F64) -> Bool {
-  every at, ping in report.pings { is_fair(ping, at, report.positions, tolerance) }
-}
-
 pub fn correct_all(site: Survey) -> List<FixReport> {
   claim result.size == site.fixes.size
-  claim every i in 0..result.size { lists_each_ping(result[i], site.fixes[i]) }
-  claim every report in result { is_fair_to_all(report, site.tolerance) }
+  claim every i in 0..result.size { promises.lists_each_ping(result[i], site.fixes[i]) }
+  claim every report in result { promises.is_fair_to_all(report, site.tolerance) }
+  claim every report in result { promises.lists_real_paths(report, site) }
 
   var reports = List<FixReport>()
   for fix in site.fixes { reports.push(correct(site, fix)) }
@@ -80,8 +55,9 @@ pub fn places(fixes: [FixReport]) -> List<Point> {
 }
 
 fn correct(site: Survey, fix: Fix) -> FixReport {
-  claim lists_each_ping(result, fix)
-  claim is_fair_to_all(result, site.tolerance)
+  claim promises.lists_each_ping(result, fix)
+  claim promises.is_fair_to_all(result, site.tolerance)
+  claim promises.lists_real_paths(result, site)
 
   var traced = List<Traced>()
   for ping in fix.pings { traced.push(trace_ping(site, fix.depth, ping)) }
@@ -109,6 +85,8 @@ fn correct(site: Survey, fix: Fix) -> FixReport {
 }
 
 fn trace_ping(site: Survey, depth: F64, ping: Ping) -> Traced {
+  claim promises.could_be_heard(result.paths, ping.seconds, site)
+
   beacon = site.beacon(ping)
   vertical = paths.vertical(site.sea, beacon.depth, depth)
   var found = paths.taking(site.sea, beacon.depth, depth, ping.seconds)
