@@ -3,7 +3,8 @@ import ./paths { Path }
 import ./positions
 import ./promises
 import ./rings { Point, Ring }
-import ./survey { Fix, Ping, Survey }
+import ./survey { Beacon, Fix, Ping, Survey }
+import ./water
 
 pub table Status | words: Str {
   used           | "used"
@@ -35,35 +36,49 @@ pub data FixReport {
   disagreements: List<Disagreement>,
 }
 
-// What the search for paths made of one ping. It has a ring exactly if it has paths.
-type Traced { paths: List<Path>, ring: Ring?, is_too_short: Bool }
+// What the search for paths made of one ping.
+type Traced { paths: List<Path>, is_too_short: Bool }
 
 pub fn correct_all(site: Survey) -> List<FixReport> {
   claim result.size == site.fixes.size
   claim every i in 0..result.size { promises.lists_each_ping(result[i], site.fixes[i]) }
   claim every report in result { promises.is_fair_to_all(report, site.tolerance) }
   claim every report in result { promises.lists_real_paths(report, site) }
+  claim every i in 0..result.size { promises.measures_misfits(result[i], site.fixes[i], site) }
+  claim every i in 0..result.size { promises.used_pings_agree(result[i], site.fixes[i], site) }
 
   var reports = List<FixReport>()
   for fix in site.fixes { reports.push(correct(site, fix)) }
   reports
 }
 
+pub fn Position.point(self) -> Point { Point { east: @east, north: @north } }
+
 // Returns every position of every fix.
 pub fn places(fixes: [FixReport]) -> List<Point> {
-  fixes.flat_map(fix => fix.positions.map(found => Point { east: found.east, north: found.north }))
+  fixes.flat_map(fix => fix.positions.map(found => found.point()))
 }
 
 fn correct(site: Survey, fix: Fix) -> FixReport {
   claim promises.lists_each_ping(result, fix)
   claim promises.is_fair_to_all(result, site.tolerance)
   claim promises.lists_real_paths(result, site)
+  claim promises.measures_misfits(result, fix, site)
+  claim promises.used_pings_agree(result, fix, site)
 
   var traced = List<Traced>()
   for ping in fix.pings { traced.push(trace_ping(site, fix.depth, ping)) }
-  heard = traced.map(item => item.ring)
+  heard = rings_of(site, fix, traced.map(item => item.paths))
   points = positions.locate(heard.filter_map(ring => ring), site.tolerance)
   found = points.map(point => position_at(point, heard))
+  prove every position in found {
+    every at, ping in fix.pings {
+      promises.is_misfit(position.misfits[at], traced[at].paths, ping.beacon, position, fix, site)
+    }
+  } by {
+    promises.ring_measures(heard[at], traced[at].paths, ping, position, fix, site)
+  }
+
   disagreements = if found.is_empty() {
     between_pairs(heard, site.tolerance)
   } else {
@@ -88,22 +103,34 @@ fn trace_ping(site: Survey, depth: F64, ping: Ping) -> Traced {
   claim promises.could_be_heard(result.paths, ping.seconds, site)
 
   beacon = site.beacon(ping)
-  vertical = paths.vertical(site.sea, beacon.depth, depth)
-  var found = paths.taking(site.sea, beacon.depth, depth, ping.seconds)
+  found = paths.taking(site.sea, beacon.depth, depth, ping.seconds)
+  if not found.is_empty() { return Traced { paths: found, is_too_short: false } }
 
   // Straight above a beacon, half of all timing errors make a ping quicker than any path.
-  is_early = found.is_empty() and ping.seconds < vertical.seconds
+  vertical = paths.vertical(site.sea, beacon.depth, depth)
+  is_early = ping.seconds < vertical.seconds
   if is_early and vertical.range * (1.0 - ping.seconds / vertical.seconds) <= site.tolerance {
-    found.push(vertical)
+    return Traced { paths: [vertical], is_too_short: false }
   }
 
-  if found.is_empty() {
-    return Traced { paths: found, ring: none, is_too_short: is_early }
-  }
+  Traced { paths: [], is_too_short: is_early }
+}
 
-  ranges = found.map(path => path.range)
-  ring = Ring { center: beacon.point(), drop: vertical.range, ranges }
-  Traced { paths: found, ring, is_too_short: false }
+// Returns an item for each of the fix's pings, given each one's paths.
+fn rings_of(site: Survey, fix: Fix, found: [List<Path>]) -> List<Ring?> {
+  require found.size == fix.pings.size
+  claim result.size == found.size
+  claim every at, ping in fix.pings { promises.is_ring_of(result[at], found[at], ping, fix, site) }
+
+  var heard = List<Ring?>()
+  for at, ping in fix.pings { heard.push(ring_of(site.beacon(ping), fix.depth, found[at])) }
+  heard
+}
+
+fn ring_of(beacon: Beacon, depth: F64, found: [Path]) -> Ring? {
+  if found.is_empty() { return none }
+  drop = (water.to_millimetre(beacon.depth) - water.to_millimetre(depth)).abs()
+  Ring { center: beacon.point(), drop, ranges: found.map(path => path.range) }
 }
 
 fn position_at(point: Point, heard: [Ring?]) -> Position {

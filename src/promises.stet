@@ -2,7 +2,9 @@
 // and the report, apart from the code that they judge.
 import ./corrections { FixReport, PingReport, Position }
 import ./paths { Path }
-import ./survey { Fix, Survey }
+import ./rings { Ring }
+import ./survey { Beacon, Fix, Ping, Survey }
+import ./water { to_millimetre }
 
 // Every ping is listed exactly once, in its own place, and so has exactly one status.
 pub spec fn lists_each_ping(report: FixReport, fix: Fix) -> Bool {
@@ -49,4 +51,98 @@ pub spec fn could_be_heard(found: [Path], seconds: F64, site: Survey) -> Bool {
 
 pub spec fn lists_real_paths(report: FixReport, site: Survey) -> Bool {
   every ping in report.pings { could_be_heard(ping.paths, ping.seconds, site) }
+}
+
+spec fn beacon_named(name: Str, site: Survey) -> Beacon? {
+  site.beacons.first_where(beacon => beacon.name == name)
+}
+
+spec fn drop_from(beacon: Beacon, fix: Fix) -> F64 {
+  (to_millimetre(beacon.depth) - to_millimetre(fix.depth)).abs()
+}
+
+// The straight line from a beacon to the robot, if it's at this position.
+spec fn distance(beacon: Beacon, position: Position, fix: Fix) -> F64 {
+  east = position.east - beacon.east
+  north = position.north - beacon.north
+  drop = drop_from(beacon, fix)
+  (east * east + north * north + drop * drop).sqrt()
+}
+
+// A ping with paths has a ring around its own beacon, with the range of each of them.
+pub spec fn is_ring_of(heard: Ring?, found: [Path], ping: Ping, fix: Fix, site: Survey) -> Bool {
+  ring = heard else return found.size == 0
+  beacon_named(ping.beacon, site) is some(beacon)
+    and identical(ring.center.east, beacon.east)
+    and identical(ring.center.north, beacon.north)
+    and identical(ring.drop, drop_from(beacon, fix))
+    and identical(ring.ranges, found.map(path => path.range))
+}
+
+// A misfit is how much longer the nearest of the ping's ranges is than the line to the position.
+pub spec fn is_misfit(
+  listed: F64?,
+  found: [Path],
+  name: Str,
+  position: Position,
+  fix: Fix,
+  site: Survey,
+) -> Bool {
+  misfit = listed else return found.size == 0
+  beacon = beacon_named(name, site) else return false
+  line = distance(beacon, position, fix)
+  (any path in found { identical(misfit, path.range - line) })
+    and every path in found { not (path.range - line).abs() < misfit.abs() }
+}
+
+// So a ring's misfit is its ping's.
+pub proof fn ring_measures(
+  heard: Ring?,
+  found: [Path],
+  ping: Ping,
+  position: Position,
+  fix: Fix,
+  site: Survey,
+) {
+  require is_ring_of(heard, found, ping, fix, site)
+  claim is_misfit(
+    heard.map(ring => ring.misfit(position.point())),
+    found,
+    ping.beacon,
+    position,
+    fix,
+    site,
+  )
+
+  if heard is some(ring) {
+    prove every i in 0..found.size { identical(ring.ranges[i], found[i].range) }
+    prove every i in 0..found.size {
+      not (ring.ranges[i] - ring.distance(position.point())).abs()
+        < ring.misfit(position.point()).abs()
+    }
+  }
+}
+
+pub spec fn measures_misfits(report: FixReport, fix: Fix, site: Survey) -> Bool {
+  every position in report.positions {
+    position.misfits.size == report.pings.size and every at, ping in report.pings {
+      is_misfit(position.misfits[at], ping.paths, ping.beacon, position, fix, site)
+    }
+  }
+}
+
+// One of the ping's paths reaches from its beacon to the position, to within the tolerance.
+spec fn reaches(ping: PingReport, position: Position, fix: Fix, site: Survey) -> Bool {
+  beacon_named(ping.beacon, site) is some(beacon) and any path in ping.paths {
+    (path.range - distance(beacon, position, fix)).abs() <= site.tolerance
+  }
+}
+
+// This leaves out the misfits, so that a slip in them can't hide a bad ping.
+pub spec fn used_pings_agree(report: FixReport, fix: Fix, site: Survey) -> Bool {
+  every ping in report.pings {
+    if ping.status == :used {
+      every position in report.positions { reaches(ping, position, fix, site) }
+    }
+  }
 }
