@@ -46,6 +46,26 @@ pub fn correct_all(site: Survey) -> List<FixReport> {
   claim every report in result { promises.lists_real_paths(report, site) }
   claim every i in 0..result.size { promises.measures_misfits(result[i], site.fixes[i], site) }
   claim every i in 0..result.size { promises.used_pings_agree(result[i], site.fixes[i], site) }
+  claim every report in result { promises.has_separate_positions(report, site.tolerance) }
+
+  // The positions are all those that the listed paths' rings give, at the survey's tolerance.
+  claim every i in 0..result.size {
+    identical(
+      result[i].points(),
+      positions.locate(
+        rings_of(site, site.fixes[i], result[i].paths()).filter_map(ring => ring),
+        site.tolerance,
+      ),
+    )
+  }
+
+  claim every i in 0..result.size {
+    promises.is_fair_in_pairs(
+      result[i],
+      rings_of(site, site.fixes[i], result[i].paths()),
+      site.tolerance,
+    )
+  }
 
   var reports = List<FixReport>()
   for fix in site.fixes { reports.push(correct(site, fix)) }
@@ -54,10 +74,12 @@ pub fn correct_all(site: Survey) -> List<FixReport> {
 
 pub fn Position.point(self) -> Point { Point { east: @east, north: @north } }
 
+fn FixReport.points(self) -> List<Point> { @positions.map(position => position.point()) }
+
+fn FixReport.paths(self) -> List<List<Path>> { @pings.map(ping => ping.paths) }
+
 // Returns every position of every fix.
-pub fn places(fixes: [FixReport]) -> List<Point> {
-  fixes.flat_map(fix => fix.positions.map(found => found.point()))
-}
+pub fn places(fixes: [FixReport]) -> List<Point> { fixes.flat_map(fix => fix.points()) }
 
 fn correct(site: Survey, fix: Fix) -> FixReport {
   claim promises.lists_each_ping(result, fix)
@@ -65,6 +87,12 @@ fn correct(site: Survey, fix: Fix) -> FixReport {
   claim promises.lists_real_paths(result, site)
   claim promises.measures_misfits(result, fix, site)
   claim promises.used_pings_agree(result, fix, site)
+  claim promises.has_separate_positions(result, site.tolerance)
+  claim identical(
+    result.points(),
+    positions.locate(rings_of(site, fix, result.paths()).filter_map(ring => ring), site.tolerance),
+  )
+  claim promises.is_fair_in_pairs(result, rings_of(site, fix, result.paths()), site.tolerance)
 
   var traced = List<Traced>()
   for ping in fix.pings { traced.push(trace_ping(site, fix.depth, ping)) }
@@ -85,8 +113,21 @@ fn correct(site: Survey, fix: Fix) -> FixReport {
     at_positions(found, site.tolerance)
   }
 
+  prove if found.is_empty() {
+    every at in 0..heard.size {
+      disagreements.any(pair => pair.ping == at or pair.against.has(at))
+        == promises.is_in_doubt(heard, at, site.tolerance)
+    }
+  }
+
   var pings = List<PingReport>()
   for at, ping in fix.pings {
+    invariant if found.is_empty() {
+      every i, done in pings {
+        (done.status == :inconsistent) == promises.is_in_doubt(heard, i, site.tolerance)
+      }
+    }
+
     pings.push(PingReport {
       beacon: ping.beacon,
       seconds: ping.seconds,
@@ -96,11 +137,29 @@ fn correct(site: Survey, fix: Fix) -> FixReport {
     })
   }
 
+  prove if found.is_empty() {
+    every at, ping in pings {
+      (ping.status == :inconsistent) == promises.is_in_doubt(heard, at, site.tolerance)
+    }
+  }
+
+  prove identical(pings.map(ping => ping.paths), traced.map(item => item.paths))
+  prove identical(rings_of(site, fix, pings.map(ping => ping.paths)), heard)
+  prove identical(found.map(position => position.point()), points)
   FixReport { name: fix.name, depth: fix.depth, positions: found, pings, disagreements }
 }
 
 fn trace_ping(site: Survey, depth: F64, ping: Ping) -> Traced {
   claim promises.could_be_heard(result.paths, ping.seconds, site)
+
+  // The search is for this ping, and every path that it finds is listed.
+  claim any paths.taking(sea, from, to, seconds) returned searched {
+    identical(sea, site.sea)
+      and identical(from, F64(site.beacon(ping).depth))
+      and identical(to, depth)
+      and identical(seconds, F64(ping.seconds))
+      and (searched.size == 0 or identical(result.paths, searched))
+  }
 
   beacon = site.beacon(ping)
   found = paths.taking(site.sea, beacon.depth, depth, ping.seconds)
@@ -161,6 +220,20 @@ fn at_positions(found: [Position], tolerance: F64) -> List<Disagreement> {
 }
 
 fn between_pairs(heard: [Ring?], tolerance: F64) -> List<Disagreement> {
+  claim every item in result {
+    item.against.size == 1
+      and item.position is none
+      and promises.cannot_meet(heard, item.ping, item.against[0], tolerance)
+  }
+
+  claim every ping in 0..heard.size {
+    every other in 0..heard.size {
+      if promises.cannot_meet(heard, ping, other, tolerance) {
+        any item in result { item.ping == ping and item.against == [other] }
+      }
+    }
+  }
+
   var all = List<Disagreement>()
   for ping in 0..heard.size {
     for other in ping + 1..heard.size {

@@ -2,6 +2,7 @@
 // and the report, apart from the code that they judge.
 import ./corrections { FixReport, PingReport, Position }
 import ./paths { Path }
+import ./positions { are_separate }
 import ./rings { Ring }
 import ./survey { Beacon, Fix, Ping, Survey }
 import ./water { to_millimetre }
@@ -144,5 +145,34 @@ pub spec fn used_pings_agree(report: FixReport, fix: Fix, site: Survey) -> Bool 
     if ping.status == :used {
       every position in report.positions { reaches(ping, position, fix, site) }
     }
+  }
+}
+
+pub spec fn has_separate_positions(report: FixReport, tolerance: F64) -> Bool {
+  every i in 0..report.positions.size {
+    every j in 0..i {
+      are_separate(report.positions[i].point(), report.positions[j].point(), tolerance)
+    }
+  }
+}
+
+// Two pings' rings stay apart, even if each range is off by the tolerance.
+pub spec fn cannot_meet(heard: [Ring?], first: Int, second: Int, tolerance: F64) -> Bool {
+  0 <= first < second < heard.size
+    and heard[first] is some(a)
+    and heard[second] is some(b)
+    and rings.gap(a, b, tolerance) > 0.0
+}
+
+pub spec fn is_in_doubt(heard: [Ring?], ping: Int, tolerance: F64) -> Bool {
+  any other in 0..heard.size {
+    cannot_meet(heard, ping, other, tolerance) or cannot_meet(heard, other, ping, tolerance)
+  }
+}
+
+// In a fix with no position, a ping is inconsistent exactly if its ring can't meet another's.
+pub spec fn is_fair_in_pairs(report: FixReport, heard: [Ring?], tolerance: F64) -> Bool {
+  report.positions.size > 0 or every at, ping in report.pings {
+    (ping.status == :inconsistent) == is_in_doubt(heard, at, tolerance)
   }
 }
