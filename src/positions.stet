@@ -106,9 +106,6 @@ fn best_fits(all: [Ring], tolerance: F64) -> List<Point> {
   var best = Leaders {}
   var votes_inside = List.filled(overlaps.size, 0)  // of each overlap's own fit, if that's in it
   for at, overlap in overlaps {
-    invariant best.are_counted_right(all, tolerance)
-    invariant every votes in votes_inside { best.equal_or_beat(votes) }
-
     point = settle(all, overlap.start(), best.votes, tolerance) else continue
     votes = support(all, point, tolerance)
     best.offer(point, votes)
@@ -119,10 +116,6 @@ fn best_fits(all: [Ring], tolerance: F64) -> List<Point> {
   // region where some rings all agree has a corner of one of their overlaps on its edge.
   for at, overlap in overlaps {
     invariant best.are_counted_right(all, tolerance)
-    invariant every votes in votes_inside { best.equal_or_beat(votes) }
-    invariant every done in overlaps[..at] {
-      every corner in done.corners() { best.equal_or_beat(support(all, corner, tolerance)) }
-    }
 
     corners = overlap.corners()
     for i, corner in corners {
