@@ -23,8 +23,29 @@ pub fn usual_depth(site: Survey) -> F64? {
   depths.get(depths.size / 2)
 }
 
+spec fn is_dark(beacon: BeaconCoverage, point: Point) -> Bool {
+  any shadow in beacon.shadows {
+    shadow.from < beacon.at.distance(point) and beacon.at.distance(point) < shadow.to
+  }
+}
+
+// A cell counts each beacon, unless its center is inside one of that beacon's shadows.
+spec fn counts_its_cells(grid: Grid, beacons: [BeaconCoverage]) -> Bool {
+  every row, counts in grid.rows {
+    every column, count in counts {
+      count == beacons.count(beacon => not is_dark(beacon, grid.center(row, column)))
+    }
+  }
+}
+
 // The map takes in the beacons and the robot's positions, with a margin around them.
 pub fn map_at(site: Survey, depth: F64, positions: [Point], margin: F64?) -> CoverageMap {
+  claim result.beacons.size == site.beacons.size and every i, beacon in site.beacons {
+    result.beacons[i].beacon == beacon.name and identical(result.beacons[i].at, beacon.point())
+  }
+
+  claim counts_its_cells(result.grid, result.beacons)
+
   (south_west, north_east) = extent(site.beacons.map(beacon => beacon.point()) + positions, margin)
   cell = round_size(
     max(north_east.east - south_west.east, north_east.north - south_west.north) / cells_across

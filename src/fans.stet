@@ -61,6 +61,10 @@ fn band_from(column: Column, speed: F64) -> Band {
 pub fn bands(column: Column) -> List<Band> {
   claim every band in result { turns_in_the_water(band, column) }
 
+  // The first band begins with the ray that's level in the fastest water between the two depths.
+  claim any sample in column.between { identical(sample.speed, result[0].speed) }
+  claim every sample in column.between { not sample.speed > result[0].speed }
+
   // No ray falls between two bands, or beyond the last.
   claim every i in 1..result.size {
     result[i - 1].limit is some(limit) and identical(limit, result[i].speed)
@@ -90,6 +94,15 @@ pub fn Band.routes(self) -> List<Route> {
       and (if route.ends_up { @below is not none })
   }
 
+  // None that the band can turn is left out.
+  claim every starts_up: Bool {
+    every ends_up: Bool {
+      if (not starts_up or @above is not none) and (not ends_up or @below is not none) {
+        any route in result { route.starts_up == starts_up and route.ends_up == ends_up }
+      }
+    }
+  }
+
   var routes = List<Route>()
   for starts_up in [false, true] {
     for ends_up in [false, true] {
@@ -104,6 +117,9 @@ pub fn Band.routes(self) -> List<Route> {
 pub fn Band.has_swings(self) -> Bool {
   // A swing turns on both sides, so it would leave the water if either couldn't turn it.
   claim if @above is none or @below is none { not result }
+
+  // Where both can, leaving swings out would lose paths.
+  claim if @above is not none and @below is not none { result }
 
   @above is not none and @below is not none
 }
