@@ -11,11 +11,25 @@ pub data Shadow { from: F64, to: F64 }
 // without end.
 fn resolution(farthest: F64) -> F64 { max(0.05, farthest / 100_000.0) }
 
-// The distances that no path has been seen to reach yet, in order and without overlaps.
+spec fn are_in_order(shadows: [Shadow]) -> Bool {
+  every i, shadow in shadows {
+    shadow.from < shadow.to and every j in 0..i { shadows[j].to <= shadow.from }
+  }
+}
+
+spec fn is_dark(shadows: [Shadow], distance: F64) -> Bool {
+  any shadow in shadows { shadow.from < distance and distance < shadow.to }
+}
+
+// The distances that no path has been seen to reach yet.
 type Darkness { shadows: List<Shadow>, resolution: F64 }
+  claim are_in_order(@shadows)
 
 // Returns the shadows out to `farthest`, nearest first.
 pub fn between(sea: Water, from: F64, to: F64, farthest: F64) -> List<Shadow> {
+  require farthest > 0.0
+  claim are_in_order(result)
+
   column = sea.column(from, to)
   if fans.has_level_path(column) { return [] }
 
@@ -59,17 +73,34 @@ fn Darkness.sweep(edit self, column: Column, band: Band, route: Route, flat: Leg
 }
 
 fn Darkness.overlaps(self, from: F64, to: F64) -> Bool {
+  claim result == (from < to and any shadow in @shadows { from < shadow.to and shadow.from < to })
+
   next = @shadows.partition_point(shadow => shadow.to <= from)
   from < to and next < @shadows.size and @shadows[next].from < to
 }
 
 fn Darkness.light(edit self, from: F64, to: F64) {
+  // It lights the whole stretch, and nothing else.
+  claim every distance: F64 {
+    is_dark(@shadows, distance)
+      == (is_dark(old @shadows, distance)
+        and not (from < to and from <= distance and distance <= to))
+  }
+
   if not @overlaps(from, to) { return }
   start = @shadows.partition_point(shadow => shadow.to <= from)
   end = @shadows.partition_point(shadow => shadow.from < to)
   before = Shadow { from: @shadows[start].from, to: from }
   after = Shadow { from: to, to: @shadows[end - 1].to }
+  spec beyond = @shadows[end..]
   @shadows.remove_range(start, end)
   if after.from < after.to { @shadows.insert(start, after) }
   if before.from < before.to { @shadows.insert(start, before) }
+  prove every shadow in beyond {
+    any kept in @shadows { identical(kept, shadow) }
+  }
+
+  prove if after.from < after.to {
+    any kept in @shadows { identical(kept, after) }
+  }
 }
