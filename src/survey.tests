@@ -43,6 +43,11 @@ test "names have to be known, distinct and printable" {
     == "fixes[0].name: must be printable and not blank"
 }
 
+test "a survey needs a beacon" {
+  empty = valid.cut_text(`"beacons"`).0 + `"beacons": [], "fixes": []}`
+  expect refusal(valid, empty) == "beacons: needs at least one"
+}
+
 test "a misspelled or missing field is refused" {
   expect refusal(`"fixes"`, `"tolerence": 5, "fixes"`).starts_with("tolerence: ")
   expect refusal(`"depth": 20, `, "") == "fixes[0].depth: is needed"
