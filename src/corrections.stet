@@ -47,6 +47,7 @@ pub fn correct_all(site: Survey) -> List<FixReport> {
   claim every i in 0..result.size { promises.measures_misfits(result[i], site.fixes[i], site) }
   claim every i in 0..result.size { promises.used_pings_agree(result[i], site.fixes[i], site) }
   claim every report in result { promises.has_separate_positions(report, site.tolerance) }
+  claim every report in result { promises.explains_misfits(report, site.tolerance) }
 
   // The positions are all those that the listed paths' rings give, at the survey's tolerance.
   claim every i in 0..result.size {
@@ -88,6 +89,7 @@ fn correct(site: Survey, fix: Fix) -> FixReport {
   claim promises.measures_misfits(result, fix, site)
   claim promises.used_pings_agree(result, fix, site)
   claim promises.has_separate_positions(result, site.tolerance)
+  claim promises.explains_misfits(result, site.tolerance)
   claim identical(
     result.points(),
     positions.locate(rings_of(site, fix, result.paths()).filter_map(ring => ring), site.tolerance),
@@ -202,6 +204,8 @@ fn Position.accepts(self, ping: Size, tolerance: F64) -> Bool {
 }
 
 fn at_positions(found: [Position], tolerance: F64) -> List<Disagreement> {
+  claim promises.are_the_misses(result, found, tolerance)
+
   var all = List<Disagreement>()
   for index, position in found {
     var against = List<Size>()
@@ -210,7 +214,7 @@ fn at_positions(found: [Position], tolerance: F64) -> List<Disagreement> {
     }
 
     for ping, misfit in position.misfits {
-      if misfit is some(metres) and not against.has(ping) {
+      if misfit is some(metres) and not position.accepts(ping, tolerance) {
         all.push(Disagreement { ping, against, position: index, metres })
       }
     }

@@ -90,6 +90,7 @@ test "above a beacon, a ping may be early by the tolerance and no more" {
   close = corrected([ping_of("A", 80.0 - 0.9 * tolerance)] + others, tolerance)
   expect close.rounded() == [(0.0, 0.0)] and close.pings[0].status == :used
   expect close.pings[0].paths.map(path => path.range) == [80.0] and not close.pings[0].is_too_short
+  expect close.pings[0].paths[0].degrees == -90.0
   early = corrected([ping_of("A", 80.0 - 1.1 * tolerance)] + others, tolerance)
   expect early.pings[0].status == :no_direct_path and early.pings[0].is_too_short
 }
@@ -101,6 +102,16 @@ test "two ranges give a position if each is off by less than the survey's tolera
   expect close.rounded() == [(200.0, 0.0)] and close.statuses() == [:used, :used]
   apart = corrected(["A", "B"].map(name => ping_of(name, midway - 1.1 * tolerance)), tolerance)
   expect apart.positions.is_empty() and apart.statuses() == [:inconsistent, :inconsistent]
+}
+
+test "a ping only disagrees with a position if it misses by more than the survey's tolerance" {
+  tolerance = each(0.1, 1.0, 10.0)
+  (late, disagreeing) = each((0.9, 0), (5.0, 1))
+  good = pings_at(-150.0, 200.0)
+  echo = ping_of("A", 250.0.hypot(80.0) + late * tolerance)
+  report = corrected(good + [echo], tolerance)
+  expect report.positions.size == 1 and report.disagreements.size == disagreeing
+  expect report.disagreements.all(item => item.ping == 4 and item.against == [0, 1, 2, 3])
 }
 
 test "with no position, two pings are used if each is within the tolerance of one range" {

@@ -64,6 +64,9 @@ test "a sound channel has several paths, and its axis has a level one" {
   found = taking(channel(), 40.0, 40.0, 3.0)
   expect found.size > 5 and found.any(path => path.turns > 4)
   expect found.any(path => path.range.is_near(1460.0 * 3.0, range_resolution))
+
+  // Ever flatter rays crowd in on the level path's range, and none that's distinct is skipped.
+  expect found[1].range - found[0].range < 0.02
 }
 
 type Tenths = Int where 1 <= it <= 30

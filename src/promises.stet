@@ -1,6 +1,6 @@
 // What a fix's report promises. These rules are only used by claims, and are worded from the survey
 // and the report, apart from the code that they judge.
-import ./corrections { FixReport, PingReport, Position }
+import ./corrections { Disagreement, FixReport, PingReport, Position }
 import ./paths { Path }
 import ./positions { are_separate }
 import ./rings { Ring }
@@ -175,4 +175,34 @@ pub spec fn is_fair_in_pairs(report: FixReport, heard: [Ring?], tolerance: F64) 
   report.positions.size > 0 or every at, ping in report.pings {
     (ping.status == :inconsistent) == is_in_doubt(heard, at, tolerance)
   }
+}
+
+// The ping has a range, and it's further from the position than the tolerance.
+spec fn misses(position: Position, ping: Int, tolerance: F64) -> Bool {
+  0 <= ping < position.misfits.size
+    and position.misfits[ping] is not none
+    and not is_within(position, ping, tolerance)
+}
+
+pub spec fn is_a_miss(item: Disagreement, found: [Position], tolerance: F64) -> Bool {
+  item.position is some(at)
+    and at < found.size
+    and misses(found[at], item.ping, tolerance)
+    and found[at].misfits[item.ping] is some(misfit)
+    and identical(misfit, item.metres)
+}
+
+pub spec fn are_the_misses(listed: [Disagreement], found: [Position], tolerance: F64) -> Bool {
+  (every item in listed { is_a_miss(item, found, tolerance) }) and every at, position in found {
+    every ping in 0..position.misfits.size {
+      if misses(position, ping, tolerance) {
+        any item in listed { item.ping == ping and item.position == at }
+      }
+    }
+  }
+}
+
+// In a fix with positions, there's a disagreement exactly where a ping misses one.
+pub spec fn explains_misfits(report: FixReport, tolerance: F64) -> Bool {
+  report.positions.size == 0 or are_the_misses(report.disagreements, report.positions, tolerance)
 }

@@ -17,6 +17,10 @@ test "a shadow begins where the ray that grazes the seabed arrives" {
   [shadow] = between(sea, 100.0, 20.0, 5000.0) else panic("there's one shadow")
   expect shadow.from.is_near(edge, 0.05) and shadow.to == 5000.0
   expect between(sea, 100.0, 20.0, edge - 1.0).is_empty()
+
+  // A shadow that's 5 cm wide is listed, and a narrower one isn't.
+  expect between(sea, 100.0, 20.0, edge + 0.06).size == 1
+  expect between(sea, 100.0, 20.0, edge + 0.04).is_empty()
 }
 
 test "a channel lights distant zones, with shadows between them" {
