@@ -1,5 +1,4 @@
 // The geometry of corrected ranges. At the robot's known depth, a range is a ring around a beacon.
-import arrays
 
 // A place on the map, in metres.
 pub data Point { east: F64, north: F64 }
@@ -129,10 +128,14 @@ pub fn Overlap.start(self) -> Point {
 pub fn Overlap.corners(self) -> [Point; 4] {
   baseline = @baseline()
   slack = @tolerance - 1e-6
-  arrays.map(
-    [(-slack, -slack), (-slack, slack), (slack, -slack), (slack, slack)],
-    ((more_a, more_b)) => baseline.meeting(@a.radius(more_a), @b.radius(more_b), @side),
-  )
+  (inner_a, outer_a) = (@a.radius(-slack), @a.radius(slack))
+  (inner_b, outer_b) = (@b.radius(-slack), @b.radius(slack))
+  [
+    baseline.meeting(inner_a, inner_b, @side),
+    baseline.meeting(inner_a, outer_b, @side),
+    baseline.meeting(outer_a, inner_b, @side),
+    baseline.meeting(outer_a, outer_b, @side),
+  ]
 }
 
 // A point that's within the tolerance of the baseline counts as being on both sides.
