@@ -47,17 +47,26 @@ A survey is a JSON file like [examples/fjord.json](examples/fjord.json), or `-` 
 [NOTES.md](NOTES.md) has the open questions and the finer rules.
 
 ## What's proved, checked and tested
-**Proved,** of the results before they're printed:
+**Proved,** of the results before they're printed. [src/promises.stet](src/promises.stet) has most of these rules in full.
 - Every fix is listed, and each of its pings exactly once, in order, with one status.
-- A ping is marked as lacking a direct path exactly when no path is listed for it. In a fix that has positions, any other ping is used exactly when its listed misfit at every position is within the tolerance. Working out the misfits is only tested.
-- When nearby positions are merged, one is only dropped for another within the tolerance of it, and those that remain are separate. Finding the positions is only tested.
-- The rays that are searched come in bands with no gaps between them. A band only offers a turn above or below where the water on that side is fast enough to turn all of its rays. Cutting the water at the two depths, and tracing the rays, are only tested.
+- A ping is marked as lacking a direct path exactly when no path is listed for it. That the search misses no path is only tested.
+- Each misfit is the nearest of the ping's listed ranges, less the straight line from its beacon to the position.
+- In a fix that has positions, a ping with a path is used exactly when its misfit at every position is within the tolerance. There's a disagreement, with that misfit, exactly where one isn't. The pings that it's set against are only tested.
+- In a fix with no position, a ping is inconsistent exactly when its ring can't meet another's, at the survey's tolerance. Working out the gap between two rings is only tested.
+- The positions come from all the listed ranges, at the survey's tolerance. They're separate from each other, two separate beacons agree on each, and they tie in votes. No corner of the overlaps that were found between two rings has more votes, and there's a position if any corner has two.
+- Merging nearby fits invents no position, and only drops one for another within the tolerance of it. Finding the overlaps and the fits, and counting votes beyond two, are only tested. So it's only tested that every separate position is found.
+- Each cell of the map counts the beacons whose listed shadows don't cover its center. Where the shadows lie is only tested.
 
-**Checked on every search:** each path that's found stays between the surface and the seabed, to the millimetre. If one didn't, the program would stop.
+**Proved,** of single steps of the search. How they're put together, cutting the water at the two depths, and tracing the rays are only tested.
+- The rays come in bands with no gaps between them, from the flattest ray that joins the two depths to a last band with no limit. A band offers a turn above or below exactly where the water on that side is fast enough to turn all of its rays, and swings exactly where both sides are.
+- Merging paths invents none, and only drops one for another within 1 cm of its range. A ping is searched for with its own depths and time, and gets every path that the search returns.
+- A beacon's shadows are in order and don't overlap. Lighting a stretch takes all of it out of them, and nothing else.
 
-**Tested:** the paths are compared with textbook formulas, and in generated water with a step-by-step integration of the ray equations, both ways: each path that's found arrives, and each ray that arrives is found. The shadows are compared with the paths. Positions are tried on generated beacons and noise, and test/large.py follows a dive of 3000 fixes with late and lost pings. Reading the survey, the disagreements, the map and the printing are only tested.
+**Checked on every search:** each path stays between the surface and the seabed, to the millimetre, and takes its ping's time, to 2 microseconds. If one didn't, the program would stop. It's proved that no listed path escapes these checks, with one exception: a ping that's early by no more than the tolerance is given the vertical path alone, which is checked to be vertical and in the water. The checks read the depths and the time that tracing gave, and don't trace the path again.
 
-The C code runs in the program's own process. Nothing is proved about it, and the proofs assume that it leaves the program's memory alone.
+**Tested:** the paths are compared with textbook formulas, and in generated water with a step-by-step integration of the ray equations, both ways: each path that's found arrives, and each ray that arrives is found. The shadows are compared with the paths. Positions are tried on generated beacons and noise, and against a model that looks at every half metre of a small map for a region with no position. test/large.py follows a dive of 3000 fixes with late and lost pings. Reading the survey, laying out the map and the printing are only tested.
+
+The C code runs in the program's own process. Nothing is proved about it, and the proofs assume that it leaves the program's memory alone. They cover the runs that finish: it isn't proved that the program never stops early, or that a search ends.
 
 ## Speed
 That dive's 18,000 pings take 0.3 s. Time grows with the number of paths, which is large in a sound channel. In one, a profile of 1000 noisy samples took 0.3 s a ping, and a fix from 100 km away took over 20 s and gave 100,000 positions. A fix can take many minutes if its pings have thousands of paths each, or if it has hundreds of pings that disagree.
