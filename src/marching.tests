@@ -48,8 +48,11 @@ pub fn march(samples: [Sample], depth: F64, angle: F64, seconds: F64) -> March? 
     bottom = samples[layer + 1]
     next = step(point, top, bottom, min(pace, left))
     is_leaving = next.depth < top.depth or next.depth > bottom.depth
-    if is_leaving and pace > 1e-11 {
-      pace /= 2.0  // Creep up to the boundary, so that no step spans two gradients.
+
+    // A ray may dip into the next layer and turn there, all within one step.
+    is_turning = point.angle * next.angle < 0.0
+    if (is_leaving or is_turning) and pace > 1e-11 {
+      pace /= 2.0  // Creep up to it, so that no step spans two gradients.
       continue
     }
 
@@ -60,8 +63,9 @@ pub fn march(samples: [Sample], depth: F64, angle: F64, seconds: F64) -> March? 
     if is_leaving {
       layer += if point.depth < top.depth { -1 } else { 1 }
       if layer < 0 or layer > samples.size - 2 { return none }
-      pace = step_seconds
     }
+
+    if is_leaving or is_turning { pace = step_seconds }
   }
 
   March { end: point, shallowest, deepest }

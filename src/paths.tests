@@ -69,6 +69,14 @@ test "a sound channel has several paths, and its axis has a level one" {
   expect found[1].range - found[0].range < 0.02
 }
 
+test "a path that turns less than a micrometre into a layer arrives, when it's marched" {
+  sea = layered([6, 0, 3, 4, 0, 0])
+  path = taking(sea, 15.0, 15.0, 0.6).first_where(path => 20.0 < path.deepest < 20.000001)
+    else panic("one just passes the sample at 20 m")
+  marched = march(sea.samples, 15.0, path.degrees.to_radians(), 0.6) else panic("it's direct")
+  expect marched.end.depth.is_near(15.0, 0.01) and marched.end.across.is_near(path.across, 0.01)
+}
+
 type Tenths = Int where 1 <= it <= 30
 
 test "every path that's found stays in the water and arrives, when it's marched" (
