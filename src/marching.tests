@@ -56,12 +56,16 @@ pub fn march(samples: [Sample], depth: F64, angle: F64, seconds: F64) -> March? 
       continue
     }
 
-    point = next
-    left -= min(pace, left)
+    // End on the boundary itself, since a nearly level ray beyond it magnifies any overshoot.
+    edge = next.depth.clamp(top.depth, bottom.depth)
+    share = if is_leaving { (edge - point.depth) / (next.depth - point.depth) } else { 1.0 }
+    taken = share * min(pace, left)
+    point = if is_leaving { Point { ..step(point, top, bottom, taken), depth: edge } } else { next }
+    left -= taken
     shallowest = min(shallowest, point.depth)
     deepest = max(deepest, point.depth)
     if is_leaving {
-      layer += if point.depth < top.depth { -1 } else { 1 }
+      layer += if next.depth < top.depth { -1 } else { 1 }
       if layer < 0 or layer > samples.size - 2 { return none }
     }
 

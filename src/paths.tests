@@ -77,6 +77,13 @@ test "a path that turns less than a micrometre into a layer arrives, when it's m
   expect marched.end.depth.is_near(15.0, 0.01) and marched.end.across.is_near(path.across, 0.01)
 }
 
+test "a path that skims up to the surface stays in the water, when it's marched" {
+  sea = layered([6, 6, 0, 1, 0, 0])
+  [path] = taking(sea, 22.5, 0.0, 2.7) else panic("there's one path")
+  marched = march(sea.samples, 22.5, path.degrees.to_radians(), 2.7 - 1e-6) else panic("direct")
+  expect marched.end.depth.is_near(0.0, 1e-5) and marched.end.across.is_near(path.across, 0.01)
+}
+
 type Tenths = Int where 1 <= it <= 30
 
 test "every path that's found stays in the water and arrives, when it's marched" (
