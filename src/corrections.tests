@@ -95,6 +95,13 @@ test "above a beacon, a ping may be early by the tolerance and no more" {
   expect early.pings[0].status == :no_direct_path and early.pings[0].is_too_short
 }
 
+test "an early ping doesn't get the tolerance twice" {
+  // The robot is 80.9 m from A, whose ping says 79.1 m.
+  report = corrected([ping_of("A", 79.1)] + pings_at(12.0, 0.0)[1..].map(ping => ping))
+  expect report.statuses() == [:inconsistent, :used, :used, :used]
+  expect report.disagreements.map(item => item.metres.round_to(1)) == [-1.8]
+}
+
 test "two ranges give a position if each is off by less than the survey's tolerance" {
   tolerance = each(0.1, 1.0, 10.0)
   midway = 200.0.hypot(80.0)
