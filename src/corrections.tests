@@ -155,6 +155,25 @@ test "each of a ping's paths gives its own positions" {
   }
 }
 
+type Decimetres = Int where -20 <= it <= 20
+type Aside = Int where 0 <= it <= 20
+
+test "near a beacon, a misfit is what the ping measured less the line to the position" (
+  error: Decimetres,
+  east: Aside,
+) {
+  measured = 80.0 + F64(error) / 10.0
+  report = corrected([ping_of("A", measured)] + pings_at(F64(east), 0.0)[1..].map(ping => ping))
+  expect not report.positions.is_empty()
+  for position in report.positions {
+    line = position.east.hypot(position.north).hypot(80.0)
+    match position.misfits[0] {
+      some(misfit) => expect misfit.is_near(measured - line, 0.001)
+      none => expect measured <= 79.0
+    }
+  }
+}
+
 type Corner = Int where 0 <= it <= 3
 type Metres = Int where 1 <= it <= 2500
 

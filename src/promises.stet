@@ -35,10 +35,12 @@ pub spec fn is_fair_to_all(report: FixReport, tolerance: F64) -> Bool {
 }
 
 // A ping that's quicker than the vertical path, by no more than the tolerance, is given that path.
+// Its range is still only as far as sound gets in the ping's time.
 spec fn stands_in_for(path: Path, seconds: F64, tolerance: F64) -> Bool {
   path.across == 0.0
     and seconds < path.seconds
-    and path.range * (1.0 - seconds / path.seconds) <= tolerance
+    and identical(path.range, path.length * seconds / path.seconds)
+    and path.length - path.range <= tolerance
 }
 
 // Each path stays in the water, and takes the ping's time.
