@@ -8,7 +8,7 @@
 
 ## Rules that must always hold
 1. A direct path never passes through the surface or the seabed.
-2. A corrected range belongs to a path that sound could really take, in the time that was measured.
+2. A corrected range belongs to a path that sound could really take, in the time that was measured. The one exception is an early ping, below.
 3. A ping or a place is only said to lack a direct path if it has none.
 4. When the ranges allow two separate positions, both are reported.
 5. Every ping is listed exactly once, as used, inconsistent or lacking a direct path.
@@ -21,7 +21,7 @@
 - So does an unknown field or beacon, a repeated beacon name, a name that's blank or has control characters, a survey with no beacons, or a beacon, robot or map below the seabed.
 - A path may touch the surface or the seabed, and a beacon may stand on the seabed.
 - Paths whose ranges are within 1 cm of each other are listed as one.
-- A ping that's quicker than the vertical path, by no more than the tolerance, is given that path.
+- A ping that's quicker than the vertical path, by no more than the tolerance, is given that path. Its range is shortened in proportion to its time, so it's less than the difference in depth.
 - A fix may have several pings from one beacon. They have one vote between them, as do beacons that are within the tolerance of each other on the map.
 - A position is the least-squares fit, unless that misses a ping by more than the tolerance and a nearby point doesn't. The best fit is listed first: the one that the most pings agree with, and then the closest.
 - Each region that the most beacons agree on has a position, even if they only agree at the very edge of the tolerance. A long or curved region may have several, and where no fit lands in one, its position is on its edge.

@@ -62,7 +62,7 @@ A survey is a JSON file like [examples/fjord.json](examples/fjord.json), or `-` 
 - Merging paths invents none, and only drops one for another within 1 cm of its range. A ping is searched for with its own depths and time, and gets every path that the search returns.
 - A beacon's shadows are in order and don't overlap. Lighting a stretch takes all of it out of them, and nothing else.
 
-**Checked on every search:** each path stays between the surface and the seabed, to the millimetre, and takes its ping's time, to 2 microseconds. If one didn't, the program would stop. It's proved that no listed path escapes these checks, with one exception: a ping that's early by no more than the tolerance is given the vertical path alone, which is checked to be vertical and in the water. The checks read the depths and the time that tracing gave, and don't trace the path again.
+**Checked on every search:** each path stays between the surface and the seabed, to the millimetre, and takes its ping's time, to 2 microseconds. If one didn't, the program would stop. It's proved that no listed path escapes these checks, with one exception: a ping that's early by no more than the tolerance is given the vertical path alone, which is checked to be vertical and in the water. Its range is proved to be shortened to the ping's time. The checks read the depths and the time that tracing gave, and don't trace the path again.
 
 **Tested:** the paths are compared with textbook formulas, and in generated water with a step-by-step integration of the ray equations, both ways: each path that's found arrives, and each ray that arrives is found. The shadows are compared with the paths. Positions are tried on generated beacons and noise, and against a model that looks at every half metre of a small map for a region with no position. test/large.py follows a dive of 3000 fixes with late and lost pings. Reading the survey, laying out the map and the printing are only tested.
 

@@ -167,11 +167,13 @@ fn trace_ping(site: Survey, depth: F64, ping: Ping) -> Traced {
   found = paths.taking(site.sea, beacon.depth, depth, ping.seconds)
   if not found.is_empty() { return Traced { paths: found, is_too_short: false } }
 
-  // Straight above a beacon, half of all timing errors make a ping quicker than any path.
+  // Straight above a beacon, half of all timing errors make a ping quicker than any path. Its range
+  // stays as short as it was measured, so that the error counts against the tolerance.
   vertical = paths.vertical(site.sea, beacon.depth, depth)
   is_early = ping.seconds < vertical.seconds
-  if is_early and vertical.range * (1.0 - ping.seconds / vertical.seconds) <= site.tolerance {
-    return Traced { paths: [vertical], is_too_short: false }
+  range = vertical.length * ping.seconds / vertical.seconds
+  if is_early and vertical.length - range <= site.tolerance {
+    return Traced { paths: [Path { ..vertical, range }], is_too_short: false }
   }
 
   Traced { paths: [], is_too_short: is_early }

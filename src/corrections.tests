@@ -89,8 +89,9 @@ test "above a beacon, a ping may be early by the tolerance and no more" {
   tolerance = each(0.1, 1.0, 10.0)
   close = corrected([ping_of("A", 80.0 - 0.9 * tolerance)] + others, tolerance)
   expect close.rounded() == [(0.0, 0.0)] and close.pings[0].status == :used
-  expect close.pings[0].paths.map(path => path.range) == [80.0] and not close.pings[0].is_too_short
-  expect close.pings[0].paths[0].degrees == -90.0
+  [path] = close.pings[0].paths else panic("it's given the vertical path alone")
+  expect path.length == 80.0 and path.degrees == -90.0 and not close.pings[0].is_too_short
+  expect path.range.is_near(80.0 - 0.9 * tolerance, 0.001)
   early = corrected([ping_of("A", 80.0 - 1.1 * tolerance)] + others, tolerance)
   expect early.pings[0].status == :no_direct_path and early.pings[0].is_too_short
 }
