@@ -68,6 +68,12 @@ test "a beacon's echoes have one vote" {
   expect are_near(locate(all, 1.0), [robot])
 }
 
+test "a beacon between two others doesn't take away their votes, even if it's heard first" {
+  robot = at(30.0, 60.0)
+  all = [at(8.0, 3.0), at(0.0, 0.0), at(16.0, 0.0)].map(center => heard(center, robot))
+  expect locate(all, 10.0).any(point => point.distance(robot) < 0.001)
+}
+
 test "each of a ping's ranges is tried" {
   robot = at(120.0, 90.0)
   var all = corners[..3].map(center => heard(center, robot))
