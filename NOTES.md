@@ -22,7 +22,7 @@
 - A path may touch the surface or the seabed, and a beacon may stand on the seabed.
 - Paths whose ranges are within 1 cm of each other are listed as one.
 - A ping that's quicker than the vertical path, by no more than the tolerance, is given that path. Its range is shortened in proportion to its time, so it's less than the difference in depth.
-- A fix may have several pings from one beacon. They have one vote between them, as do beacons that are within the tolerance of each other on the map.
+- A fix may have several pings from one beacon. They have one vote between them, as do beacons that are within the tolerance of each other on the map. So a place's votes are the most beacons that agree on it and are all further apart than that.
 - A position is the least-squares fit, unless that misses a ping by more than the tolerance and a nearby point doesn't. The best fit is listed first: the one that the most pings agree with, and then the closest.
 - Each region that the most beacons agree on has a position, even if they only agree at the very edge of the tolerance. A long or curved region may have several, and where no fit lands in one, its position is on its edge.
 - In a fix with no position, two pings whose rings can't meet are both inconsistent. Any other ping with a path is used, since it still gives a corrected range.

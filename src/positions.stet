@@ -186,8 +186,39 @@ fn settle(all: [Ring], start: Point, fewest: Int, tolerance: F64) -> Point? {
 fn support(all: [Ring], point: Point, tolerance: F64) -> Int {
   claim if result >= 2 { is_fixed_by_two(all, point, tolerance) }
 
-  centers = all.filter_map(ring => if agrees(ring, point, tolerance) { ring.center } else { none })
-  one_of_each(centers, tolerance).size
+  var centers = List<Point>()
+  for ring in all {
+    invariant every center in centers {
+      any other in all {
+        identical(center, other.center) and agrees(other, point, tolerance)
+      }
+    }
+
+    if agrees(ring, point, tolerance) { centers.push_unique(ring.center) }
+  }
+
+  most_apart(centers.sorted_by(center => center.east), tolerance)
+}
+
+// Returns the most of these places that are all separate from each other. It's quickest if they're
+// in order across the map, since then it seldom has a choice to try.
+fn most_apart(places: [Point], tolerance: F64) -> Int {
+  claim 0 <= result <= places.size
+  claim if result >= 2 {
+    any a in places {
+      any b in places { are_separate(a, b, tolerance) }
+    }
+  }
+
+  first = places.first() else return 0
+  others = places[1..]
+  far = others.filter(place => are_separate(place, first, tolerance))
+  with_first = 1 + most_apart(far, tolerance)
+
+  // Leaving the first out only pays if that makes room for two of its neighbours.
+  near = others.filter(place => not are_separate(place, first, tolerance))
+  if not near.any(a => near.any(b => are_separate(a, b, tolerance))) { return with_first }
+  max(with_first, most_apart(others, tolerance))
 }
 
 // Orders the fits. One that leaves out a ping is worse, however closely it suits the others.
