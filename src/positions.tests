@@ -174,6 +174,11 @@ test "a fit that suits every ping is preferred to a closer one that leaves out a
   expect worst_miss(all, point) <= 1.0
 }
 
+test "a fit in a flat valley gives no position on its way to the bottom" {
+  all = rings_of([(0.0, 0.0, 60.0, 603.0), (100.0, 0.0, 60.0, 504.34), (200.0, 0.0, 60.0, 404.61)])
+  expect are_near(locate(all, 1.0), [at(600.2, 9.78), at(600.2, -9.78)], 0.01)
+}
+
 test "a wide patch that the beacons agree on is still one position" {
   // The robot is all but straight above the second beacon, whose ring is then a disc.
   all = rings_of([(0.0, 0.0, 0.0, 300.0), (300.0, 0.0, 100.0, 100.0), (600.0, 9.0, 0.0, 300.0)])
