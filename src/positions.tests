@@ -216,6 +216,22 @@ test "with errors inside the tolerance, every position agrees with every beacon"
   }
 }
 
+type Spacing = Int where 2 <= it <= 300
+
+test "two pings give the places where their rings cross, or else one on their line" (
+  spacing: Spacing,
+  north: Step,
+  noise: Noise,
+) {
+  robot = at(600.0, F64(north))
+  all = [heard(at(0.0, 0.0), robot), heard(at(F64(spacing), 0.0), robot, F64(noise) / 10.0)]
+  [near, far] = all.map(ring => ring.ranges[0].powi(2) - 3600.0) else panic("there are two")
+  along = (near - far) / (2.0 * F64(spacing)) + F64(spacing) / 2.0
+  aside = max(near - along * along, 0.0).sqrt()
+  found = locate(all, 1.0)
+  expect 1 <= found.size <= 2 and found.all(point => point.north.abs().is_near(aside, 0.5))
+}
+
 type Close = Int where 0 <= it <= 4
 
 test "a place has a vote for each of the most beacons that are all apart, in any order" (
