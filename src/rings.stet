@@ -210,10 +210,11 @@ fn cost(rings: [Ring], weights: [F64], point: Point) -> F64 {
   total
 }
 
-// Goes downhill to the nearest minimum of the cost, to within a hundredth of a millimetre.
+// Goes downhill to the nearest minimum of the cost, until a step is under a hundredth of a
+// millimetre. Near a line of beacons the cost is so flat that this takes thousands of steps.
 fn descend(rings: [Ring], weights: [F64], start: Point) -> Point {
   var point = start, least = cost(rings, weights, start)
-  for _ in 0..100 {
+  loop {
     var (east, north) = newton_step(rings, weights, point)
     loop {
       if east.abs() + north.abs() < 1e-5 { return point }
@@ -229,8 +230,6 @@ fn descend(rings: [Ring], weights: [F64], start: Point) -> Point {
       north /= 2.0
     }
   }
-
-  point
 }
 
 // Newton's step, without the cost's negative curvature, which could throw the point over to its
