@@ -147,6 +147,29 @@ test "a second place that every beacon allows is reported, though it fits worse"
   expect other.east < -165.0 and worst_miss(all, other) <= 5.0
 }
 
+test "a small region is reported, though a larger one runs almost up to it" {
+  all = rings_of([
+    (-500.0, -3.0, 60.0, 504.55),
+    (600.0, -16.0, 60.0, 604.15),
+    (600.0, 9.0, 60.0, 602.89),
+  ])
+  expect worst_miss(all, at(-0.17, -20.0)) < 1.0
+  [north, south] = locate(all, 1.0) else panic("there's one on each side of the beacons")
+  expect north.distance(at(0.24, 24.43)) < 0.01
+  expect south.north < -10.0 and worst_miss(all, south) <= 1.0
+}
+
+test "a good ping isn't left out by a second position at the end of a region" {
+  all = rings_of([
+    (143.4, -0.4, 5.0, 2248.302),
+    (58.2, 1.6, 5.0, 2332.752),
+    (-489.1, -1.3, 40.0, 2881.224),
+    (58.2, 1.6, 5.0, 2332.097),
+  ])
+  found = locate(each(all, all.reversed()), 5.0)
+  expect not found.is_empty() and found.all(point => worst_miss(all, point) <= 5.0)
+}
+
 test "an echo doesn't draw a position over to its mirror image" {
   all = rings_of([
     (-240.0, -0.146, 10.0, 456.228),
