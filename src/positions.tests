@@ -1,3 +1,5 @@
+import random { Rng }
+
 fn at(east: F64, north: F64) -> Point { Point { east, north } }
 
 // The ring of a beacon that's 60 m deeper than the robot, with a range that's `error` too long.
@@ -333,5 +335,89 @@ test "whatever is heard, each region that the most beacons agree on has a positi
     here = beacons_within(all, middle_of(cell), 0.99)
     expect here <= votes
     if here == votes and votes >= 2 { expect reached.has(cell) }
+  }
+}
+
+// Good pings for a robot that's between some beacons and almost in line with them. Its regions are
+// then long slivers that run north and south, and nearly touch.
+fn almost_in_line(edit rng: Rng, pings_each: Int) -> List<Ring> {
+  robot = at(0.0, 60.0 * rng.float() - 30.0)
+  var all = List<Ring>()
+  for i in 0..rng.between(3, 5) {
+    side = if i % 2 == 0 { 1.0 } else { -1.0 }
+    center = at(side * 150.0 * (F64(i + 1) + rng.float()), 40.0 * rng.float() - 20.0)
+    for _ in 0..pings_each {
+      error = (1.98 * rng.float() - 0.99).cbrt()  // Most are near the edge of the tolerance.
+      all.push(heard(center, robot, error))
+    }
+  }
+
+  all
+}
+
+// Whether every ping agrees on some place between those beacons that's this far north.
+fn is_row_allowed(all: [Ring], north: F64, tolerance: F64) -> Bool {
+  var west = -1000.0, east = 1000.0
+  for ring in all {
+    aside = (north - ring.center.north).hypot(ring.drop)
+    ends = [-tolerance, tolerance].map(more => {
+      along = ((ring.ranges[0] + more).powi(2) - aside.powi(2)).sqrt()
+      ring.center.east - along.copysign(ring.center.east)
+    })
+
+    west = max(west, min(ends[0], ends[1]))
+    east = min(east, max(ends[0], ends[1]))
+  }
+
+  west <= east
+}
+
+test "each sliver that every ping allows has a position, however near the next" (seed: u32) {
+  set_time_limit(120s)
+  var rng = random.new(seed)
+  for _ in 0..30 {
+    all = almost_in_line(edit rng, 1)
+
+    // Rows are half a metre apart. A position stands for any region within the tolerance of it.
+    var reached = Set<Int>()
+    var pending = locate(all, 1.0).flat_map(point => {
+      List.filled_by(7, i => (2.0 * point.north).to_int_clamped(-999, 999) + i - 3)
+    })
+
+    while pending.pop() is some(row) {
+      if reached.has(row) or not is_row_allowed(all, F64(row) / 2.0, 1.0) { continue }
+      reached.add(row)
+      pending.extend([row - 1, row + 1])
+    }
+
+    for row in -200..=200 {
+      if is_row_allowed(all, F64(row) / 2.0, 0.999) { expect reached.has(row) }
+    }
+  }
+}
+
+// Whether the ping agrees all along the straight line between two places.
+fn agrees_along(ring: Ring, from: Point, to: Point) -> Bool {
+  (east, north) = (to.east - from.east, to.north - from.north)
+  toward = (ring.center.east - from.east) * east + (ring.center.north - from.north) * north
+  share = (toward / (east * east + north * north)).clamp(0.0, 1.0)
+  closest = at(from.east + share * east, from.north + share * north)
+  [from, closest, to].all(point => ring.misfit(point).abs() <= 1.0)
+}
+
+test "no position leaves out a ping that it could gain without losing any on the way" (seed: u32) {
+  set_time_limit(120s)
+  var rng = random.new(seed)
+  for _ in 0..5 {
+    all = almost_in_line(edit rng, 2)
+    found = locate(all, 1.0)
+    for from in found {
+      agreed = all.filter(ring => ring.misfit(from).abs() <= 1.0)
+      for to in found {
+        if all.count(ring => ring.misfit(to).abs() <= 1.0) > agreed.size {
+          expect not agreed.all(ring => agrees_along(ring, from, to))
+        }
+      }
+    }
   }
 }
