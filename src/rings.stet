@@ -68,6 +68,18 @@ fn Circle.radius(self, more: F64) -> F64 {
   if range <= @drop { 0.0 } else { ((range - @drop) * (range + @drop)).sqrt() }
 }
 
+// Returns the radii on the map at which the ping begins or ceases to be within `slack` of a range.
+pub fn Ring.limits(self, slack: F64) -> List<F64> {
+  var radii = List<F64>()
+  for range in @ranges {
+    inner = @circle(range).radius(-slack)
+    if radii.last() is some(outer) and inner <= outer { _ = radii.pop() } else { radii.push(inner) }
+    radii.push(@circle(range).radius(slack))
+  }
+
+  radii.filter(radius => radius > 0.0)
+}
+
 // How far apart two pings' rings stay on the map, if each range may be off by `slack`. It's 0 if
 // they meet.
 pub fn gap(a: Ring, b: Ring, slack: F64) -> F64 {

@@ -10,6 +10,12 @@ test "a misfit is measured along the slant, from the nearest range" {
   expect ring(0.0, 0.0, [10.0, 20.0]).misfit(point) == -10.0
 }
 
+test "a ping's limits join ranges that overlap, and a disc has no inner one" {
+  expect ring(0.0, 0.0, [10.0, 11.5, 13.5, 16.0]).limits(1.0) == [9.0, 14.5, 15.0, 17.0]
+  expect ring(0.0, 0.0, [14.0], 12.0).limits(1.0) == [5.0, 9.0]
+  expect ring(0.0, 0.0, [11.0], 12.0).limits(2.0) == [5.0]
+}
+
 test "rings that lie apart or inside each other have a gap" {
   expect gap(ring(0.0, 0.0, [30.0]), ring(100.0, 0.0, [60.0]), 0.0) == 10.0
   expect gap(ring(0.0, 0.0, [30.0]), ring(100.0, 0.0, [60.0]), 4.0) == 2.0
