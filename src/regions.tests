@@ -1,0 +1,45 @@
+fn ring(east: F64, range: F64, drop: F64 = 0.0) -> Ring {
+  Ring { center: Point { east, north: 0.0 }, drop, ranges: [range] }
+}
+
+// Returns the region of each place, and how many there are on which two pings or more agree.
+fn regions_of(all: [Ring], places: [(F64, F64)]) -> (List<Size?>, Int) {
+  outline = edges.of(all, 1.0)
+  var pieces = List<Piece>()
+  for at in 0..outline.size {
+    pieces.append(edges.pieces(outline, at).filter(piece => pings_at(all, piece.point, 1.0) >= 2))
+  }
+
+  map = Regions(all, 1.0, outline, pieces)
+  numbers = List.filled_by(pieces.size, at => map.of_piece(at)).filter_map(region => region)
+  (places.map(((east, north)) => map.of_point(Point { east, north })), Set.of(numbers).size)
+}
+
+test "mirror images are one region exactly when the rings agree between them" {
+  (range, expected) = each((30.999, 1), (31.001, 2))
+  places = [(30.0, 7.0), (30.0, 0.5), (30.0, -7.0), (30.0, 12.0), (0.0, 31.0)]
+  (found, count) = regions_of([ring(0.0, range), ring(60.0, range)], places)
+  [some(north), some(tip), some(south), none, none] = found else panic("the last two are outside")
+  expect count == expected and tip == north and (south == north) == (expected == 1)
+}
+
+test "a patch is no region if it borders on one that suits another ping too" {
+  all = [ring(0.0, 50.0), ring(60.0, 50.0), ring(60.0, 51.0)]
+  (found, count) = regions_of(all, [(29.6, 40.3), (30.05, 40.0), (30.7, 39.5)])
+  expect count == 2 and found is [some(_), none, none]
+}
+
+test "an echo that's too late to share a patch has regions of its own" {
+  expect regions_of([ring(0.0, 50.0), ring(60.0, 50.0), ring(60.0, 52.1)], []).1 == 4
+}
+
+test "a region with a hole is one region" {
+  (found, count) = regions_of([ring(0.0, 100.0, 100.0), ring(5.0, 3.0)], [(5.0, 2.1), (5.0, -3.9)])
+  expect count == 1 and found is [some(_), some(_)]
+}
+
+test "a patch is no region if a better one lies wholly inside it" {
+  all = [ring(0.0, 100.0, 100.0), ring(2.0, 100.0, 100.0), ring(2.0, 99.1, 100.0)]
+  (found, count) = regions_of(all, [(2.0, 0.0), (-10.0, 0.0)])
+  expect count == 1 and found is [some(_), none]
+}
