@@ -24,7 +24,8 @@
 - A ping that's quicker than the vertical path, by no more than the tolerance, is given that path. Its range is shortened in proportion to its time, so it's less than the difference in depth.
 - A fix may have several pings from one beacon. They have one vote between them, as do beacons that are within the tolerance of each other on the map. So a place's votes are the most beacons that agree on it and are all further apart than that.
 - A position is the least-squares fit, unless that misses a ping by more than the tolerance and a nearby point doesn't. The best fit is listed first: the one that the most pings agree with, and then the closest.
-- Each region that the most beacons agree on has a position, even if they only agree at the very edge of the tolerance. A long or curved region may have several, and where no fit lands in one, its position is on its edge.
+- A region is a connected patch on which the same pings agree. A patch isn't one if it borders on a patch that suits another ping as well, since the ping that it leaves out needn't be wrong.
+- Each region that the most beacons agree on has a position, even if they only agree a micrometre inside the tolerance. A region has several if it holds several best fits, and where no fit lands in one, its position is usually on its edge.
 - In a fix with no position, two pings whose rings can't meet are both inconsistent. Any other ping with a path is used, since it still gives a corrected range.
 - A map's cell is judged at its center, by the count of beacons alone and not by how well they're placed.
 - A shadow's edges are found to 5 cm, or to a hundred-thousandth of the map's diagonal if that's more. A narrower shadow is left out.

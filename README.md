@@ -53,8 +53,8 @@ A survey is a JSON file like [examples/fjord.json](examples/fjord.json), or `-` 
 - Each misfit is the nearest of the ping's listed ranges, less the straight line from its beacon to the position.
 - In a fix that has positions, a ping with a path is used exactly when its misfit at every position is within the tolerance. There's a disagreement, with that misfit, exactly where one isn't. The pings that it's set against are only tested.
 - In a fix with no position, a ping is inconsistent exactly when its ring can't meet another's, at the survey's tolerance. Working out the gap between two rings is only tested.
-- The positions come from all the listed ranges, at the survey's tolerance. They're separate from each other, two separate beacons agree on each, and they tie in votes. No corner of the overlaps that were found between two rings has more votes, and there's a position if any corner has two.
-- Merging nearby fits invents no position, and only drops one for another within the tolerance of it. Finding the overlaps and the fits, and counting votes beyond two, are only tested. So it's only tested that every separate position is found.
+- The positions come from all the listed ranges, at the survey's tolerance. They're separate from each other, two separate beacons agree on each, and they tie in votes. The edges of what each ping allows are cut into pieces where they cross. No piece that was found has more votes, and there's a position if any has two. That last part rests on a check, on every fix, that the best pieces make at least one region.
+- Merging nearby fits invents no position, and only drops one for another within the tolerance of it. Finding the pieces, the regions and the fits is only tested. So is the count of votes, except that two votes mean two separate beacons. So it's only tested that every separate position is found.
 - Each cell of the map counts the beacons whose listed shadows don't cover its center. Where the shadows lie is only tested.
 
 **Proved,** of single steps of the search. How they're put together, cutting the water at the two depths, and tracing the rays are only tested.
@@ -64,7 +64,7 @@ A survey is a JSON file like [examples/fjord.json](examples/fjord.json), or `-` 
 
 **Checked on every search:** each path stays between the surface and the seabed, to the millimetre, and takes its ping's time, to 2 microseconds. If one didn't, the program would stop. It's proved that no listed path escapes these checks, with one exception: a ping that's early by no more than the tolerance is given the vertical path alone, which is checked to be vertical and in the water. Its range is proved to be shortened to the ping's time. The checks read the depths and the time that tracing gave, and don't trace the path again.
 
-**Tested:** the paths are compared with textbook formulas, and in generated water with a step-by-step integration of the ray equations, both ways: each path that's found arrives, and each ray that arrives is found. The shadows are compared with the paths. Positions are tried on generated beacons and noise, and against a model that looks at every half metre of a small map for a region with no position. test/large.py follows a dive of 3000 fixes with late and lost pings. Reading the survey, laying out the map and the printing are only tested.
+**Tested:** the paths are compared with textbook formulas, and in generated water with a step-by-step integration of the ray equations, both ways: each path that's found arrives, and each ray that arrives is found. The shadows are compared with the paths. Positions are tried on generated beacons and noise, and against two models that look for a region with no position: at every half metre of a small map, and along the slivers near a line of beacons. Votes are compared with every choice of beacons. test/large.py follows a dive of 3000 fixes with late and lost pings. Reading the survey, laying out the map and the printing are only tested.
 
 The C code runs in the program's own process. Nothing is proved about it, and the proofs assume that it leaves the program's memory alone. They cover the runs that finish: it isn't proved that the program never stops early, or that a search ends.
 

@@ -1,5 +1,7 @@
 // Finds every position that the most beacons agree on.
-import ./rings { Overlap, Point, Ring }
+import ./edges { Edge, Piece }
+import ./regions { Regions }
+import ./rings { Point, Ring }
 
 // Two places that are within the tolerance of each other count as one.
 pub fn are_separate(a: Point, b: Point, tolerance: F64) -> Bool { a.distance(b) > tolerance }
@@ -48,9 +50,7 @@ pub fn locate(all: [Ring], tolerance: F64) -> List<Point> {
     have_votes(result, support(all, point, tolerance), all, tolerance)
   }
 
-  claim every overlap in all_overlaps(all, tolerance) {
-    every corner in overlap.corners() { is_matched(corner, result, all, tolerance) }
-  }
+  claim outvote_the_edges(result, all, edges.of(all, tolerance), tolerance)
 
   // Merging invents no position, and only drops one for another that's within the tolerance.
   claim stand_for(result, best_fits(all, tolerance), tolerance)
@@ -61,96 +61,154 @@ pub fn locate(all: [Ring], tolerance: F64) -> List<Point> {
   )
 }
 
-// The points with the most votes so far, and how many each has.
-type Leaders { points: List<Point> = [], votes: Int = 2 }
-
-fn Leaders.offer(edit self, point: Point, votes: Int) {
-  if votes > @votes {
-    @points.clear()
-    @votes = votes
-  }
-
-  if votes == @votes { @points.push(point) }
-}
-
-spec fn Leaders.are_counted_right(self, all: [Ring], tolerance: F64) -> Bool {
-  have_votes(@points, @votes, all, tolerance) and (@points.size > 0 or @votes == 2)
-}
-
-// A place with this many votes is no position, or has no more than the leaders.
-spec fn Leaders.equal_or_beat(self, votes: Int) -> Bool {
-  votes < 2 or (@points.size > 0 and votes <= @votes)
-}
-
 spec fn have_votes(points: [Point], votes: Int, all: [Ring], tolerance: F64) -> Bool {
   votes >= 2 and every point in points { support(all, point, tolerance) == votes }
 }
 
-// If two beacons agree on this place, at least as many agree on the first of the points.
-spec fn is_matched(place: Point, points: [Point], all: [Ring], tolerance: F64) -> Bool {
-  votes = support(all, place, tolerance)
-  votes < 2 or (points.size > 0 and support(all, points[0], tolerance) >= votes)
+// If two beacons agree on any piece of an edge, at least as many agree on the first of the points.
+spec fn outvote_the_edges(points: [Point], all: [Ring], outline: [Edge], tolerance: F64) -> Bool {
+  every at in 0..outline.size {
+    every piece in edges.pieces(outline, at) {
+      votes = support(all, piece.point, tolerance)
+      votes < 2 or (points.size > 0 and support(all, points[0], tolerance) >= votes)
+    }
+  }
 }
 
-// Returns the points that the most beacons agree on. One place is usually listed many times.
+// The pieces with the most votes so far, and how many each has.
+type Leaders { pieces: List<Piece> = [], votes: Int = 2 }
+
+fn Leaders.offer(edit self, piece: Piece, votes: Int) {
+  if votes > @votes {
+    @pieces.clear()
+    @votes = votes
+  }
+
+  if votes == @votes { @pieces.push(piece) }
+}
+
+spec fn Leaders.are_counted_right(self, all: [Ring], tolerance: F64) -> Bool {
+  @votes >= 2
+    and (@pieces.size > 0 or @votes == 2)
+    and every piece in @pieces { support(all, piece.point, tolerance) == @votes }
+}
+
+// Each of the pieces has too few votes for a position, or no more than the leaders.
+spec fn Leaders.equal_or_beat(self, others: [Piece], all: [Ring], tolerance: F64) -> Bool {
+  every piece in others {
+    votes = support(all, piece.point, tolerance)
+    votes < 2 or (@pieces.size > 0 and votes <= @votes)
+  }
+}
+
+fn leaders(all: [Ring], outline: [Edge], tolerance: F64) -> Leaders {
+  claim result.are_counted_right(all, tolerance)
+  claim every at in 0..outline.size {
+    result.equal_or_beat(edges.pieces(outline, at), all, tolerance)
+  }
+
+  var best = Leaders {}
+  for at in 0..outline.size {
+    invariant best.are_counted_right(all, tolerance)
+    invariant every done in 0..at {
+      best.equal_or_beat(edges.pieces(outline, done), all, tolerance)
+    }
+
+    pieces = edges.pieces(outline, at)
+    for i, piece in pieces {
+      invariant best.are_counted_right(all, tolerance)
+      invariant every done in 0..at {
+        best.equal_or_beat(edges.pieces(outline, done), all, tolerance)
+      }
+
+      invariant best.equal_or_beat(pieces[..i], all, tolerance)
+
+      // Pings are much quicker to count than votes.
+      if all.count(ring => agrees(ring, piece.point, tolerance)) < best.votes { continue }
+      best.offer(piece, support(all, piece.point, tolerance))
+    }
+  }
+
+  best
+}
+
+type Place { point: Point, region: Size }
+
+// Returns points in every region that the most beacons agree on. One place is usually listed many
+// times.
 fn best_fits(all: [Ring], tolerance: F64) -> List<Point> {
   claim every point in result {
     have_votes(result, support(all, point, tolerance), all, tolerance)
   }
 
-  claim every overlap in all_overlaps(all, tolerance) {
-    every corner in overlap.corners() { is_matched(corner, result, all, tolerance) }
+  claim outvote_the_edges(result, all, edges.of(all, tolerance), tolerance)
+
+  outline = edges.of(all, tolerance)
+  best = leaders(all, outline, tolerance)
+  if best.pieces.is_empty() { return [] }
+
+  map = Regions(all, tolerance, outline, best.pieces)
+  var on_edges = List<Place>()
+  for at, piece in best.pieces {
+    invariant every place in on_edges { support(all, place.point, tolerance) == best.votes }
+
+    if map.of_piece(at) is some(region) { on_edges.push(Place { point: piece.point, region }) }
   }
 
-  overlaps = all_overlaps(all, tolerance)
-  var best = Leaders {}
-  var votes_inside = List.filled(overlaps.size, 0)  // of each overlap's own fit, if that's in it
-  for at, overlap in overlaps {
-    point = settle(all, overlap.start(), best.votes, tolerance) else continue
-    votes = support(all, point, tolerance)
-    best.offer(point, votes)
-    if overlap.holds(point) { votes_inside[at] = votes }
-  }
+  if on_edges.is_empty() { panic("the piece with the most pings is in a region") }
 
-  // Those fits can miss a place, if a bad ping or a beacon's echoes draw them away from it. But a
-  // region where some rings all agree has a corner of one of their overlaps on its edge.
-  for at, overlap in overlaps {
-    invariant best.are_counted_right(all, tolerance)
+  // A region may have several best fits, such as a position and a mirror image that's close by.
+  var fits = List<Place>()
+  for start in on_edges.map(place => place.point) + all_crossings(all, tolerance) {
+    invariant every place in fits { support(all, place.point, tolerance) == best.votes }
 
-    corners = overlap.corners()
-    for i, corner in corners {
-      invariant best.are_counted_right(all, tolerance)
-      invariant every votes in votes_inside { best.equal_or_beat(votes) }
-      invariant every done in overlaps[..at] {
-        every other in done.corners() { best.equal_or_beat(support(all, other, tolerance)) }
-      }
-
-      invariant every other in corners[..i] { best.equal_or_beat(support(all, other, tolerance)) }
-
-      votes = support(all, corner, tolerance)
-      if votes < best.votes or votes <= votes_inside[at] { continue }
-      agreed =
-        all.filter(ring => agrees(ring, corner, tolerance)).map(ring => ring.narrowed_to(corner))
-      if votes == best.votes {
-        if best.points.any(point => overlap.holds(point)) { continue }
-        if best.points.any(point => are_joined(agreed, point, corner, tolerance)) { continue }
-      }
-
-      point = refit(agreed, overlap, corner, tolerance)
-      fitted = support(all, point, tolerance)
-      if fitted >= votes { best.offer(point, fitted) } else { best.offer(corner, votes) }
+    if map.of_point(start) is none { continue }
+    agreed = all.filter(ring => agrees(ring, start, tolerance))
+    point = rings.fit(agreed, start, tolerance) else continue
+    if map.of_point(point) is some(region) and support(all, point, tolerance) == best.votes {
+      fits.push(Place { point, region })
     }
   }
 
-  best.points
+  spares = on_edges.sorted_by(place => roughness(all, place.point, tolerance))
+  with_spares(fits, spares).map(place => place.point)
 }
 
-fn all_overlaps(all: [Ring], tolerance: F64) -> List<Overlap> {
-  var found = List<Overlap>()
+// Every fit may be drawn away from a region, to a better one. It then gets its first spare.
+fn with_spares(fits: [Place], spares: [Place]) -> List<Place> {
+  claim if spares.size > 0 { result.size > 0 }
+  claim every spare in spares {
+    any place in result { place.region == spare.region }
+  }
+
+  claim every fit in fits {
+    any place in result { identical(place, fit) }
+  }
+
+  claim every place in result {
+    (any fit in fits { identical(place, fit) }) or any spare in spares { identical(place, spare) }
+  }
+
+  var places = copy fits, taken = Set.of(fits.map(fit => fit.region))
+  for spare in spares {
+    invariant every region in taken {
+      any place in places { place.region == region }
+    }
+
+    if taken.has(spare.region) { continue }
+    taken.add(spare.region)
+    places.push(spare)
+  }
+
+  places
+}
+
+fn all_crossings(all: [Ring], tolerance: F64) -> List<Point> {
+  var found = List<Point>()
   for i, a in all {
     for b in all[..i] {
       if are_separate(a.center, b.center, tolerance) {
-        found.append(rings.overlaps(a, b, tolerance))
+        found.append(rings.crossings(a, b, tolerance))
       }
     }
   }
@@ -158,36 +216,15 @@ fn all_overlaps(all: [Ring], tolerance: F64) -> List<Overlap> {
   found
 }
 
-// Whether the rings that agree on a corner also agree on a point, in the same region of the map.
-// Halfway to a mirror image, they don't.
-fn are_joined(agreed: [Ring], point: Point, corner: Point, tolerance: F64) -> Bool {
-  halfway = point.halfway_to(corner)
-  agreed.all(ring => agrees(ring, point, tolerance) and agrees(ring, halfway, tolerance))
-}
-
-// Returns a point in the overlap that suits the rings that agree on this corner of it.
-fn refit(agreed: [Ring], overlap: Overlap, corner: Point, tolerance: F64) -> Point {
-  if rings.fit(agreed, corner, tolerance) is some(point) and overlap.holds(point) { return point }
-  corner
-}
-
-// Fits as many rings as it can near `start`, giving up the farthest first, but keeps `fewest`.
-fn settle(all: [Ring], start: Point, fewest: Int, tolerance: F64) -> Point? {
-  nearest = all.sorted_by(ring => ring.misfit(start).abs())
-  for count in reverse fewest..=nearest.size {
-    if rings.fit(nearest[..count], start, tolerance) is some(point) { return point }
-  }
-
-  none
-}
-
 // Counts the beacons that agree with a point. Pings from one place on the map have one vote between
 // them, so that a beacon's echoes can't outvote the others.
 fn support(all: [Ring], point: Point, tolerance: F64) -> Int {
   claim if result >= 2 { is_fixed_by_two(all, point, tolerance) }
+  claim result <= all.count(ring => agrees(ring, point, tolerance))
 
   var centers = List<Point>()
-  for ring in all {
+  for at, ring in all {
+    invariant centers.size <= all[..at].count(other => agrees(other, point, tolerance))
     invariant every center in centers {
       any other in all {
         identical(center, other.center) and agrees(other, point, tolerance)

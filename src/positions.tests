@@ -133,7 +133,7 @@ test "three rings that only agree at the edge of the tolerance outvote each pair
     (240.0, 0.0, 70.0, 92.954),
   ])
   found = locate(all, 5.0)
-  expect are_near(found, [at(198.0, 34.0), at(189.4, 16.7)], 0.5)
+  expect are_near(found, [at(198.6, 33.5), at(189.4, 16.7)], 0.5)
   expect found.all(point => worst_miss(all, point) <= 5.0)
 }
 

@@ -12,17 +12,11 @@ pub fn Point.distance(self, other: Point) -> F64 {
   (@east - other.east).hypot(@north - other.north)
 }
 
-pub fn Point.halfway_to(self, other: Point) -> Point {
-  Point { east: (@east + other.east) / 2.0, north: (@north + other.north) / 2.0 }
-}
-
 // The straight line from the beacon to a robot at this point.
-pub fn Ring.distance(self, point: Point) -> F64 { slant(@center, @drop, point) }
-
-fn slant(center: Point, drop: F64, point: Point) -> F64 {
-  east = point.east - center.east
-  north = point.north - center.north
-  (east * east + north * north + drop * drop).sqrt()
+pub fn Ring.distance(self, point: Point) -> F64 {
+  east = point.east - @center.east
+  north = point.north - @center.north
+  (east * east + north * north + @drop * @drop).sqrt()
 }
 
 // How much longer the ping's nearest range is than the distance to this point. It's measured along
@@ -33,11 +27,6 @@ pub fn Ring.misfit(self, point: Point) -> F64 {
 
   distance = @distance(point)
   @range_nearest(distance) - distance
-}
-
-// Returns the ring with only the range that best suits this point.
-pub fn Ring.narrowed_to(self, point: Point) -> Ring {
-  Ring { center: @center, drop: @drop, ranges: [@range_nearest(@distance(point))] }
 }
 
 fn Ring.range_nearest(self, distance: F64) -> F64 {
@@ -102,62 +91,27 @@ fn gap_at(a: Circle, b: Circle, slack: F64) -> F64 {
   max(max(apart, nested), 0.0)
 }
 
-// The patch of the map that's within the tolerance of one range from each of two pings, on one side
-// of their baseline. `side` is 1 on its left and -1 on its right.
-pub type Overlap { a: Circle, b: Circle, side: F64, tolerance: F64 }
-
-// Returns an overlap on each side wherever two pings' rings cross, or come within the tolerance of
-// crossing.
-pub fn overlaps(a: Ring, b: Ring, tolerance: F64) -> List<Overlap> {
+// Returns a point on each side of their baseline wherever two pings' rings cross, or come within
+// the tolerance of crossing. They're only starting points for fits.
+pub fn crossings(a: Ring, b: Ring, tolerance: F64) -> List<Point> {
   require a.center != b.center
 
-  var found = List<Overlap>()
+  baseline = Baseline.between(a.center, b.center)
+  var found = List<Point>()
   for range_a in a.ranges {
     for range_b in b.ranges {
       if gap_at(a.circle(range_a), b.circle(range_b), tolerance) > 0.0 { continue }
-      for side in [1.0, -1.0] {
-        found.push(Overlap { a: a.circle(range_a), b: b.circle(range_b), side, tolerance })
-      }
+      radius = a.circle(range_a).radius(0.0)
+      along = baseline.along(radius, b.circle(range_b).radius(0.0))
+
+      // A fit that starts on a line of beacons can't leave it, so never start there.
+      aside = max(radius * radius - along * along, tolerance * tolerance).sqrt()
+      found.extend([baseline.point(along, aside), baseline.point(along, -aside)])
     }
   }
 
   found
 }
-
-// Where the two ranges cross. It's only a starting point for a fit, and is outside the patch if
-// they don't quite meet.
-pub fn Overlap.start(self) -> Point {
-  baseline = @baseline()
-  radius = @a.radius(0.0)
-  along = baseline.along(radius, @b.radius(0.0))
-
-  // A fit that starts on a line of beacons can't leave it, so never start there.
-  aside = max(radius * radius - along * along, @tolerance * @tolerance).sqrt()
-  baseline.point(along, @side * aside)
-}
-
-// Where the patch's edges meet, just far enough inside it that rounding can't put them outside.
-pub fn Overlap.corners(self) -> [Point; 4] {
-  baseline = @baseline()
-  slack = @tolerance - 1e-6
-  (inner_a, outer_a) = (@a.radius(-slack), @a.radius(slack))
-  (inner_b, outer_b) = (@b.radius(-slack), @b.radius(slack))
-  [
-    baseline.meeting(inner_a, inner_b, @side),
-    baseline.meeting(inner_a, outer_b, @side),
-    baseline.meeting(outer_a, inner_b, @side),
-    baseline.meeting(outer_a, outer_b, @side),
-  ]
-}
-
-// A point that's within the tolerance of the baseline counts as being on both sides.
-pub fn Overlap.holds(self, point: Point) -> Bool {
-  (@a.range - slant(@a.center, @a.drop, point)).abs() <= @tolerance
-    and (@b.range - slant(@b.center, @b.drop, point)).abs() <= @tolerance
-    and @side * @baseline().aside(point) >= -@tolerance
-}
-
-fn Overlap.baseline(self) -> Baseline { Baseline.between(@a.center, @b.center) }
 
 // The line from one beacon to another. `east` and `north` make up one metre along it.
 type Baseline { from: Point, length: F64, east: F64, north: F64 }
@@ -179,21 +133,9 @@ fn Baseline.point(self, along: F64, aside: F64) -> Point {
   }
 }
 
-fn Baseline.aside(self, point: Point) -> F64 {
-  (point.north - @from.north) * @east - (point.east - @from.east) * @north
-}
-
 // How far along the line the circles with these radii around its two ends cross.
 fn Baseline.along(self, near: F64, far: F64) -> F64 {
   (near * near - far * far + @length * @length) / (2.0 * @length)
-}
-
-// Where those circles cross on one side. If they don't, it's the point of the smaller one that's
-// nearest the other, since a small ring may lie wholly within the tolerance of a larger one.
-fn Baseline.meeting(self, near: F64, far: F64, side: F64) -> Point {
-  (center, radius) = if near <= far { (0.0, near) } else { (@length, far) }
-  offset = min(max(@along(near, far) - center, -radius), radius)
-  @point(center + offset, side * ((radius - offset) * (radius + offset)).sqrt())
 }
 
 // Returns a point near `start` that's within the tolerance of every ring, if there is one.

@@ -25,35 +25,10 @@ test "rings that lie apart or inside each other have a gap" {
 }
 
 test "two rings cross on both sides of their baseline" {
-  expect overlaps(ring(0.0, 0.0, [50.0]), ring(60.0, 0.0, [50.0]), 1.0).map(found => found.start())
+  expect crossings(ring(0.0, 0.0, [50.0]), ring(60.0, 0.0, [50.0]), 1.0)
     == [Point { east: 30.0, north: 40.0 }, Point { east: 30.0, north: -40.0 }]
-  expect overlaps(ring(0.0, 0.0, [29.1]), ring(60.0, 0.0, [29.1]), 1.0).size == 2
-  expect overlaps(ring(0.0, 0.0, [28.9]), ring(60.0, 0.0, [28.9]), 1.0).is_empty()
-}
-
-test "an overlap's corners are at the edge of the tolerance of both rings, on its own side" {
-  (a, b) = (ring(0.0, 0.0, [50.0], 14.0), ring(0.0, each(20.0, 60.0), [55.0]))
-  for at, overlap in overlaps(a, b, 2.0) {
-    corners = overlap.corners()
-    expect corners.map(point => (a.misfit(point).round_to(3), b.misfit(point).round_to(3)))
-      == [(2.0, 2.0), (2.0, -2.0), (-2.0, 2.0), (-2.0, -2.0)]
-    for point in corners {
-      expect overlap.holds(point) and (point.east > 0.0) == (at == 1)
-      expect not overlap.holds(Point { ..point, east: -point.east })
-    }
-  }
-}
-
-test "an overlap doesn't hold a point that only one of its rings allows" {
-  overlap = overlaps(ring(0.0, 0.0, [50.0]), ring(60.0, 0.0, [50.0]), 1.0)[0]
-  expect overlap.holds(Point { east: 30.0, north: 40.0 })
-  expect not overlap.holds(Point { east: each(0.0, 60.0), north: 50.0 })
-}
-
-test "a ring that's wholly within the tolerance of another has a corner in their overlap" {
-  (disc, small) = (ring(0.0, 0.0, [100.0], 100.0), ring(5.0, 0.0, [3.0]))
-  overlap = each(overlaps(disc, small, 1.0), overlaps(small, disc, 1.0))[0]
-  expect overlap.corners().any(point => overlap.holds(point))
+  expect crossings(ring(0.0, 0.0, [29.1]), ring(60.0, 0.0, [29.1]), 1.0).size == 2
+  expect crossings(ring(0.0, 0.0, [28.9]), ring(60.0, 0.0, [28.9]), 1.0).is_empty()
 }
 
 test "a fit stays on the side where it started" {
