@@ -64,9 +64,13 @@ A survey is a JSON file like [examples/fjord.json](examples/fjord.json), or `-` 
 
 **Checked on every search:** each path stays between the surface and the seabed, to the millimetre, and takes its ping's time, to 2 microseconds. If one didn't, the program would stop. It's proved that no listed path escapes these checks, with one exception: a ping that's early by no more than the tolerance is given the vertical path alone, which is checked to be vertical and in the water. Its range is proved to be shortened to the ping's time. The checks read the depths and the time that tracing gave, and don't trace the path again.
 
-**Tested:** the paths are compared with textbook formulas, and in generated water with a step-by-step integration of the ray equations, both ways: each path that's found arrives, and each ray that arrives is found. The shadows are compared with the paths. Positions are tried on generated beacons and noise, and against two models that look for a region with no position: at every half metre of a small map, and along the slivers near a line of beacons. Votes are compared with every choice of beacons. test/large.py follows a dive of 3000 fixes with late and lost pings. Reading the survey, laying out the map and the printing are only tested.
+**Tested:** the paths are compared with textbook formulas, and in generated water with a step-by-step integration of the ray equations, both ways: each path that's found arrives, and each ray that arrives is found. The shadows are compared with the paths. Positions are tried on generated beacons and noise, and against two models that look for a region with no position: at every half metre of a small map, and along the slivers near a line of beacons. Votes are compared with every choice of beacons. test/large.py follows a dive of 3000 fixes with late and lost pings, and test/crowded.py tries a fix with 200 pings and one with hundreds of paths. Reading the survey, laying out the map and the printing are only tested.
 
 The C code runs in the program's own process. Nothing is proved about it, and the proofs assume that it leaves the program's memory alone. They cover the runs that finish: it isn't proved that the program never stops early, or that a search ends.
 
 ## Speed
-That dive's 18,000 pings take 0.3 s. Time grows with the number of paths, which is large in a sound channel. In one, a profile of 1000 noisy samples took 0.3 s a ping, and a fix from 100 km away took over 20 s and gave 100,000 positions. A fix can take many minutes if its pings have thousands of paths each, or if it has hundreds of pings that disagree.
+That dive's 18,000 pings take under half a second. These take far longer:
+- **Many paths,** as in a sound channel. In one, a profile of 1000 noisy samples took 0.3 s a ping. On its axis, a fix among beacons 30 km apart took 2 s. At 100 km it took a minute and up to 370 MB, and two beacons gave 43,000 positions.
+- **Many pings in one fix.** Time grows with the cube of their number: 200 took 1.2 s, and 400 took 8 s.
+- **Dozens of beacons that are each within the tolerance of the next.** Counting their votes grows exponentially: a grid of 25 took 0.06 s a fix, and one of 49 took 16 s.
+- **A sound channel only millimetres thick, or a map thousands of kilometres wide,** where a ray may swing millions of times.
