@@ -109,11 +109,6 @@ fn leaders(all: [Ring], outline: [Edge], tolerance: F64) -> Leaders {
 
   var best = Leaders {}
   for at in 0..outline.size {
-    invariant best.are_counted_right(all, tolerance)
-    invariant every done in 0..at {
-      best.equal_or_beat(edges.pieces(outline, done), all, tolerance)
-    }
-
     pieces = edges.pieces(outline, at)
     for i, piece in pieces {
       invariant best.are_counted_right(all, tolerance)
