@@ -21,6 +21,12 @@ test "each cell counts the beacons whose shadow hasn't begun" {
   expect [0, 1, 2].all(count => grid.rows.any(counts => counts.has(count)))
 }
 
+test "a map is of the depth that's asked for, wherever the robot was" {
+  site = two_beacons(`{"name": "deep", "depth": 90, "pings": []}`)
+  drawn = map_at(site, 20.0, [], none)
+  expect drawn.beacons.all(beacon => beacon.shadows[0].from.is_near(1752.55, 0.05))
+}
+
 test "the map is lit again beyond a shadow that ends" {
   site = survey.parse("""
     \{"profile": [\{"depth": 0, "speed": 1500}, \{"depth": 10, "speed": 1480},

@@ -69,6 +69,15 @@ test "a sound channel has several paths, and its axis has a level one" {
   expect found[1].range - found[0].range < 0.02
 }
 
+// A swing takes 2 k x and covers 2 k c sinh(x), where k adds up the inverses of the two gradients.
+test "a path with hundreds of swings about a channel's axis has the textbook's range" {
+  found = taking(channel(), 40.0, 40.0, 30.0)
+  for swings in [30.0, 150.0, 400.0] {
+    range = 7.0 * swings * 1460.0 * (30.0 / (7.0 * swings)).sinh()
+    expect found.any(path => path.range.is_near(range, 0.01))
+  }
+}
+
 test "a path that turns less than a micrometre into a layer arrives, when it's marched" {
   sea = layered([6, 0, 3, 4, 0, 0])
   path = taking(sea, 15.0, 15.0, 0.6).first_where(path => 20.0 < path.deepest < 20.000001)

@@ -9,10 +9,13 @@ import ./water { to_millimetre }
 
 // Every ping is listed exactly once, in its own place, and so has exactly one status.
 pub spec fn lists_each_ping(report: FixReport, fix: Fix) -> Bool {
-  report.name == fix.name and report.pings.size == fix.pings.size and every i in 0..fix.pings.size {
-    report.pings[i].beacon == fix.pings[i].beacon
-      and report.pings[i].seconds == fix.pings[i].seconds
-  }
+  report.name == fix.name
+    and report.depth == fix.depth
+    and report.pings.size == fix.pings.size
+    and every i in 0..fix.pings.size {
+      report.pings[i].beacon == fix.pings[i].beacon
+        and report.pings[i].seconds == fix.pings[i].seconds
+    }
 }
 
 spec fn is_within(position: Position, ping: Int, tolerance: F64) -> Bool {

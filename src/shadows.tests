@@ -28,6 +28,14 @@ test "a channel lights distant zones, with shadows between them" {
   expect found.size >= 2 and found[0].to < found[1].from
 }
 
+test "a zone that's dozens of swings along a channel is lit too" {
+  sea = channel()
+  found = between(sea, 95.0, 20.0, 100_000.0)
+  arrivals = paths.taking(sea, 95.0, 20.0, 60.0)
+  expect arrivals.any(path => path.turns > 50)
+  expect arrivals.all(path => not found.any(shadow => shadow.from < path.across < shadow.to))
+}
+
 test "lighting splits, trims and removes shadows" {
   var darkness = Darkness { shadows: [Shadow { from: 0.0, to: 100.0 }], resolution: 0.05 }
   for (from, to) in [(10.0, 20.0), (30.0, 40.0), (50.0, 60.0), (15.0, 55.0), (90.0, 200.0)] {

@@ -31,6 +31,8 @@ test "nothing may lie under the seabed" {
     == "fixes[0].depth: 101 m is below the seabed, at 100 m"
   expect refusal(`"fixes"`, `"seabed": 95, "fixes"`)
     == "beacons[0].depth: 100 m is below the seabed, at 95 m"
+  expect refusal(`"fixes"`, `"seabed": 99.999, "fixes"`)
+    == "beacons[0].depth: 100 m is below the seabed, at 99.999 m"
   expect refusal(`"fixes"`, `"seabed": 101, "fixes"`)
     == "profile: needs a speed at or below the seabed"
 }
