@@ -5,6 +5,9 @@
 - **Are travel times one way?** They're taken to be, with any transponder delay already removed.
 - **Is a ping always the first arrival?** That isn't assumed. Every direct path that takes the ping's time gives a range that the ping allows.
 - **How far may beacons disagree?** The survey gives a tolerance, which is 1 m by default.
+- **Does sound run level where it's fastest?** It's taken not to, since every ray beside that one bends away. So if a beacon and the robot are both at exactly that depth, or both on a seabed where the speed is still rising, there's no direct path even a metre apart. Allowing one would light the whole map at that one depth.
+- **Should a measured profile be smoothed?** It isn't. A few cm/s of noise in a fine cast can cast shadows between ends at similar depths, which smoother water wouldn't have.
+- **Should a beacon's repeated pings count for more?** They have one vote. So a place that suits only one of them ties with a separate place that suits them all, and the others are then inconsistent. Breaking such ties by pings would give fewer positions, but could drop the true one for an echo's.
 
 ## Rules that must always hold
 1. A direct path never passes through the surface or the seabed.
@@ -20,7 +23,7 @@
 - A value that no sea could give makes the whole survey invalid: a depth outside 0 to 11,000 m, a speed outside 1000 to 2000 m/s, a coordinate past 10,000 km, a time that isn't above 0 and at most 150 s, or a tolerance outside 0.01 to 1000 m.
 - So does an unknown field or beacon, a repeated beacon name, a name that's blank or has control characters, a survey with no beacons, or a beacon, robot or map below the seabed.
 - A path may touch the surface or the seabed, and a beacon may stand on the seabed.
-- Paths whose ranges are within 1 cm of each other are listed as one.
+- Paths whose ranges are within 1 cm of each other are listed as one, the shortest. At a tolerance of a centimetre or two, that can make a good ping miss.
 - A ping that's quicker than the vertical path, by no more than the tolerance, is given that path. Its range is shortened in proportion to its time, so it's less than the difference in depth.
 - A fix may have several pings from one beacon. They have one vote between them, as do beacons that are within the tolerance of each other on the map. So a place's votes are the most beacons that agree on it and are all further apart than that.
 - A position is the least-squares fit, unless that misses a ping by more than the tolerance and a nearby point doesn't. The best fit is listed first: the one that the most pings agree with, and then the closest.

@@ -52,7 +52,8 @@ pub fn pieces(edges: [Edge], at: Int) -> List<Piece> {
     (from, start) = cuts[i]
     (to, end) = if i + 1 < cuts.size { cuts[i + 1] } else { (cuts[0].0 + tau, cuts[0].1) }
 
-    // It's off the middle, where an edge of a symmetric layout may touch without crossing.
+    // It's off the middle, which is often on a line of beacons. Edges may touch there without
+    // crossing, and a fit that starts there can't leave the line.
     point = edge.point_at(from + 0.43 * (to - from))
     Piece { edge: at, from, to, ends: [start, end], point }
   })
