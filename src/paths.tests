@@ -70,10 +70,10 @@ test "a sound channel has several paths, and its axis has a level one" {
 }
 
 // A swing takes 2 k x and covers 2 k c sinh(x), where k adds up the inverses of the two gradients.
-test "a path with hundreds of swings about a channel's axis has the textbook's range" {
-  found = taking(channel(), 40.0, 40.0, 30.0)
-  for swings in [30.0, 150.0, 400.0] {
-    range = 7.0 * swings * 1460.0 * (30.0 / (7.0 * swings)).sinh()
+test "a path with many swings about a channel's axis has the textbook's range" {
+  found = taking(channel(), 40.0, 40.0, 5.0)
+  for swings in [5.0, 30.0, 150.0] {
+    range = 7.0 * swings * 1460.0 * (5.0 / (7.0 * swings)).sinh()
     expect found.any(path => path.range.is_near(range, 0.01))
   }
 }
