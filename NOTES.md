@@ -1,13 +1,7 @@
 # Notes
 
 ## Open questions about the spec
-- **Where is the seabed?** The spec's inputs have no depth chart, so the seabed is flat. It lies at the deepest sound speed, unless the survey puts it higher. A sill between a beacon and the robot isn't seen.
-- **Are travel times one way?** They're taken to be, with any transponder delay already removed.
-- **Is a ping always the first arrival?** That isn't assumed. Every direct path that takes the ping's time gives a range that the ping allows.
-- **How far may beacons disagree?** The survey gives a tolerance, which is 1 m by default.
-- **Does sound run level where it's fastest?** It's taken not to, since every ray beside that one bends away. So if a beacon and the robot are both at exactly that depth, or both on a seabed where the speed is still rising, there's no direct path even a metre apart. Allowing one would light the whole map at that one depth.
-- **Should a measured profile be smoothed?** It isn't. A few cm/s of noise in a fine cast can cast shadows between ends at similar depths, which smoother water wouldn't have.
-- **Should a beacon's repeated pings count for more?** They have one vote. So a place that suits only one of them ties with a separate place that suits them all, and the others are then inconsistent. Breaking such ties by pings would give fewer positions, but could drop the true one for an echo's.
+None.
 
 ## Rules that must always hold
 1. A direct path never passes through the surface or the seabed.
@@ -16,16 +10,28 @@
 4. When the ranges allow two separate positions, both are reported.
 5. Every ping is listed exactly once, as used, inconsistent or lacking a direct path.
 6. A ping that's listed as used agrees with every position that's reported for it.
+7. At every depth, the speed that's used is within `thinning` of the measured profile's, and the seabed stays where it was.
+8. Giving the reported `profile` back in the same survey, without `thinning`, gives the same fixes and maps.
+9. A profile is only thinned, or shown in the report, if the survey has `thinning`. Every path, range, position, shadow and map is then that of the thinned profile, so that's the water that rules 2 and 3 speak of.
 
 ## Other rules that a user would notice
+- The seabed is flat. It lies at the deepest sound speed, unless the survey puts it higher. A sill between a beacon and the robot isn't seen.
+- Travel times are one-way, with no transponder delay.
+- Any direct path may be the one that was heard, so each that takes a ping's time gives a range that the ping allows.
+- The tolerance is 1 m by default.
+- Sound doesn't run level at a peak in speed, or along a seabed where the speed is still rising. A beacon and a robot that are both at exactly such a depth have no direct path, even a metre apart.
 - Depths are rounded to the millimetre. The profile may be in any order, but no depth may repeat.
 - Speeds aren't extrapolated, so a profile has to start at depth 0 and reach the seabed.
-- A value that no sea could give makes the whole survey invalid: a depth outside 0 to 11,000 m, a speed outside 1000 to 2000 m/s, a coordinate past 10,000 km, a time that isn't above 0 and at most 150 s, or a tolerance outside 0.01 to 1000 m.
+- Thinning comes after the profile is checked, put in order and cut at the seabed. It keeps the speeds at the surface and the seabed. Between two kept neighbours, it finds the speed that differs most from the straight line between them, or the shallowest of several that tie. If that differs by more than `thinning`, it's kept, and the same is done on each side of it. Otherwise every speed between the two is dropped. Kept speeds and depths don't change.
+- In thinning, amounts within 1e-10 m/s of each other are equal, so that rounding decides nothing: 1480.2 differs from 1480 by 0.2, and no more.
+- With `thinning`, the text report begins with the counts of speeds before and after, even if none was dropped. The first has the speed at the seabed, and none below it.
+- A value that no sea could give makes the whole survey invalid: a depth outside 0 to 11,000 m, a speed outside 1000 to 2000 m/s, a coordinate past 10,000 km, a time that isn't above 0 and at most 150 s, a tolerance outside 0.01 to 1000 m, or a `thinning` outside 0.01 to 10 m/s.
 - So does an unknown field or beacon, a repeated beacon name, a name that's blank or has control characters, a survey with no beacons, or a beacon, robot or map below the seabed.
 - A path may touch the surface or the seabed, and a beacon may stand on the seabed.
 - Paths whose ranges are within 1 cm of each other are listed as one, the shortest. At a tolerance of a centimetre or two, that can make a good ping miss.
 - A ping that's quicker than the vertical path, by no more than the tolerance, is given that path. Its range is shortened in proportion to its time, so it's less than the difference in depth.
 - A fix may have several pings from one beacon. They have one vote between them, as do beacons that are within the tolerance of each other on the map. So a place's votes are the most beacons that agree on it and are all further apart than that.
+- A beacon's repeated pings break no tie. A place that suits only one of them ties with a separate place that suits them all, and the others are then inconsistent. A spare position is better than losing the true one.
 - A position is the least-squares fit, unless that misses a ping by more than the tolerance and a nearby point doesn't. The best fit is listed first: the one that the most pings agree with, and then the closest.
 - A region is a connected patch on which the same pings agree. A patch isn't one if it borders on a patch that suits another ping as well, since the ping that it leaves out needn't be wrong.
 - Each region that the most beacons agree on has a position, even if they only agree a micrometre inside the tolerance. A region has several if it holds several best fits, and where no fit lands in one, its position is usually on its edge.
