@@ -74,7 +74,50 @@ fn sample_at(samples: [Sample], depth: F64) -> Sample {
   next = samples.partition_point(sample => sample.depth < depth)
   lower = samples[next]
   if lower.depth == depth { return lower }
-  upper = samples[next - 1]
+  Sample { depth, speed: speed_between(samples[next - 1], lower, depth) }
+}
+
+fn speed_between(upper: Sample, lower: Sample, depth: F64) -> F64 {
   share = (depth - upper.depth) / (lower.depth - upper.depth)
-  Sample { depth, speed: upper.speed + share * (lower.speed - upper.speed) }
+  upper.speed + share * (lower.speed - upper.speed)
+}
+
+// Speeds are written as decimals, which floats round: 1480.2 less 1480 comes to just over 0.2. So
+// thinning takes amounts that are this close, in m/s, to be equal.
+const rounding = 1e-10
+
+// Drops samples, but moves the speed at no depth by more than `amount`.
+pub fn Water.thinned(self, amount: F64) -> Water {
+  Water { samples: indexes_to_keep(@samples, amount).map(at => @samples[at]) }
+}
+
+// This is the Douglas-Peucker algorithm. It doesn't recurse, since a zigzag would take it as many
+// calls deep as there are samples.
+fn indexes_to_keep(samples: [Sample], amount: F64) -> List<Int> {
+  require samples.size >= 2
+
+  // `ahead` has those that are to be kept below the last of `kept`, with the shallowest last.
+  var kept: List<Int> = [0], ahead: List<Int> = [samples.size - 1]
+  while ahead.last() is some(bottom) {
+    if furthest_off_line(samples, kept[kept.size - 1], bottom, amount) is some(at) {
+      ahead.push(at)
+    } else {
+      kept.push(bottom)
+      _ = ahead.pop()
+    }
+  }
+
+  kept
+}
+
+// Of the samples between two others, finds the first of those that differ most from the line
+// between the two, if they differ by more than `amount`.
+fn furthest_off_line(samples: [Sample], top: Int, bottom: Int, amount: F64) -> Int? {
+  gaps = samples[top + 1..bottom].map(sample => {
+    (sample.speed - speed_between(samples[top], samples[bottom], sample.depth)).abs()
+  })
+
+  most = try gaps.max()
+  if most <= amount + rounding { return none }
+  top + 1 + (gaps.find_where(gap => gap >= most - rounding) else panic("one of them is the most"))
 }
