@@ -15,6 +15,8 @@ pub type Seconds = F64 where 0.0 < it <= 150.0, "must be above 0 and at most 150
 
 pub type Tolerance = F64 where 0.01 <= it <= 1000.0, "must be from 0.01 to 1000 metres"
 
+pub type Thinning = F64 where 0.01 <= it <= 10.0, "must be from 0.01 to 10 metres a second"
+
 pub data Beacon { name: Name, east: Coordinate, north: Coordinate, depth: Depth }
 
 // A one-way travel time from a beacon to the robot.
@@ -28,6 +30,7 @@ data Measurement { depth: Depth, speed: Speed }
 data SurveyFile {
   profile: List<Measurement>,
   seabed: Depth?,
+  thinning: Thinning?,
   tolerance: Tolerance = 1.0,
   beacons: List<Beacon>,
   fixes: List<Fix>,
@@ -35,8 +38,12 @@ data SurveyFile {
 
 SurveyFile is Json
 
+// `measured` is how many speeds there were before thinning, from the surface to the seabed.
+pub data Thinned { measured: Size, within: Thinning }
+
 pub type Survey {
   pub readonly sea: Water,
+  pub readonly thinned: Thinned?,
   pub readonly tolerance: Tolerance,
   pub readonly beacons: List<Beacon>,
   pub readonly fixes: List<Fix>,
@@ -56,7 +63,9 @@ pub fn parse(source: [u8]) -> Survey {
   }
 
   profile = file.profile.map(measured => Sample { depth: measured.depth, speed: measured.speed })
-  sea = Water(profile, file.seabed) catch e { fail Invalid { message: "profile: {e.message}" } }
+  cast = Water(profile, file.seabed) catch e { fail Invalid { message: "profile: {e.message}" } }
+  thinned = file.thinning.map(within => Thinned { measured: cast.samples.size, within })
+  sea = if file.thinning is some(amount) { cast.thinned(amount) } else { cast }
   if file.beacons.is_empty() { fail Invalid { message: "beacons: needs at least one" } }
 
   var names = Set<Text>()
@@ -78,7 +87,7 @@ pub fn parse(source: [u8]) -> Survey {
     }
   }
 
-  Survey { sea, tolerance: file.tolerance, beacons: file.beacons, fixes: file.fixes }
+  Survey { sea, thinned, tolerance: file.tolerance, beacons: file.beacons, fixes: file.fixes }
 }
 
 fn place_of(error: json.Error, source: [u8]) -> Text {

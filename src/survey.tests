@@ -26,6 +26,22 @@ test "a number that's out of range is refused, by its place" {
     == "tolerance: must be from 0.01 to 1000 metres"
 }
 
+test "thinning has to be from 0.01 to 10" {
+  expect refusal(`"fixes"`, `"thinning": ` + each("0.01", "10") + `, "fixes"`) == "accepted"
+  expect refusal(`"fixes"`, `"thinning": ` + each("0", "-1", "0.0099", "10.001") + `, "fixes"`)
+    == "thinning: must be from 0.01 to 10 metres a second"
+}
+
+test "a profile is only thinned if the survey asks, and is checked first" {
+  straight = valid.replace(`1450},`, `1450}, {"depth": 50, "speed": 1470},`)
+  expect parse(straight).sea.samples.size == 3 and parse(straight).thinned is none
+  asking = straight.replace(`"fixes"`, `"thinning": 0.5, "fixes"`)
+  expect parse(asking).sea == parse(valid).sea
+  expect parse(asking).thinned == Thinned { measured: 3, within: 0.5 }
+  expect refusal(valid, asking.replace(`"depth": 50`, `"depth": 100`))
+    == "profile: has two speeds at the same depth"
+}
+
 test "nothing may lie under the seabed" {
   expect refusal(`"depth": 20`, `"depth": 101`)
     == "fixes[0].depth: 101 m is below the seabed, at 100 m"
