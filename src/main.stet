@@ -41,7 +41,8 @@ fn run(options: Options) -> Text {
   fixes = corrections.correct_all(site)
   places = corrections.places(fixes)
   maps = depths.map(depth => coverage.map_at(site, depth, places, options.map_margin))
-  results = Report { fixes, maps }
+  profile = site.thinned.map(_ => site.sea.samples)
+  results = Report { thinned: site.thinned, profile, fixes, maps }
   if options.json { results.as_json() } else { results.as_text() }
 }
 

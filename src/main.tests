@@ -4,6 +4,9 @@ import server/scenarios { CommandResult, run_command }
 
 const example: Str = embed "../examples/fjord.json"
 const example_report: Str = embed "../examples/fjord.txt"
+const noisy: Str = embed "../examples/noisy.json"
+const noisy_report: Str = embed "../examples/noisy.txt"
+const unthinned_report: Str = embed "../examples/noisy-unthinned.txt"
 
 fn with_tool(scene: fn()) {
   scenarios.run(main, autostart: false, files: [("fjord.json", example)], scene)
@@ -75,5 +78,104 @@ test "a bad survey exits with 1, and a missing file or a bad option with 2" with
     expect run_command("x")
       == CommandResult { exit_code: 2, stderr: "bent-sound: \"x\": no such file or folder\n" }
     expect run_command("--fast fjord.json").exit_code == 2
+  })
+}
+
+test "thinning takes away the shadows that noise casts" with scenarios {
+  with_tool(() => {
+    expect run_command("--map-margin 0 -", input: noisy) == CommandResult { stdout: noisy_report }
+    unthinned = noisy.replace(`"thinning": 0.2,`, "")
+    expect run_command("--map-margin 0 -", input: unthinned)
+      == CommandResult { stdout: unthinned_report }
+    expect run_command("--json -", input: unthinned).stdout.starts_with(`{"fixes":`)
+  })
+}
+
+fn profile_json(points: [(F64, F64)]) -> Text {
+  items = points.map(((depth, speed)) => "\{\"depth\":{depth},\"speed\":{speed}}")
+  "[{items.join(",")}]"
+}
+
+// A survey with one beacon and no fixes.
+fn plan_in(points: [(F64, F64)], settings: Str) -> Text {
+  """
+    \{"profile": {profile_json(points)}, {settings},
+     "beacons": [\{"name": "A", "east": 0, "north": 0, "depth": 60}], "fixes": []}
+    """
+}
+
+fn expect_kept(points: [(F64, F64)], settings: Str, kept: [(F64, F64)]) {
+  stdout = `{"profile":` + profile_json(kept) + `,"fixes":[],"maps":[]}` + "\n"
+  expect run_command("--json -", input: plan_in(points, settings)) == CommandResult { stdout }
+}
+
+const deep_cast: List<(F64, F64)> = [
+  (0.0, 1470.0),
+  (20.0, 1480.0),
+  (40.0, 1480.5),
+  (60.0, 1481.1),
+  (100.0, 1482.0),
+  (120.0, 1490.0),
+  (150.0, 1470.0),
+]
+
+test "JSON begins with the kept speeds, from the surface down to the seabed" with scenarios {
+  with_tool(() => {
+    expect_kept(
+      [
+        (64.0, 1481.0),
+        (0.0, 1446.0),
+        (8.0, 1480.0),
+        (2.0, 1446.5),
+        (4.0, 1446.5),
+        (128.0, 1482.0),
+        (96.0, 1481.75),
+        (36.0, 1480.5),
+      ],
+      `"thinning": 0.25`,
+      [(0.0, 1446.0), (4.0, 1446.5), (8.0, 1480.0), (96.0, 1481.75), (128.0, 1482.0)],
+    )
+    expect_kept(
+      [(0.0, 1480.0), (16.0, 1481.0), (32.0, 1481.0), (64.0, 1480.0)],
+      `"thinning": 0.5`,
+      [(0.0, 1480.0), (16.0, 1481.0), (64.0, 1480.0)],
+    )
+    expect_kept(deep_cast, `"seabed": 110, "thinning": 0.3`, [
+      (0.0, 1470.0),
+      (20.0, 1480.0),
+      (100.0, 1482.0),
+      (110.0, 1486.0),
+    ])
+  })
+}
+
+test "text begins with the counts of speeds down to the seabed, even if all are kept"
+    with scenarios {
+  with_tool(() => {
+    totals = "Pings: 0 used, 0 inconsistent, 0 no direct path\n"
+    expect run_command("-", input: plan_in(deep_cast, `"seabed": 110, "thinning": 10`))
+      == CommandResult { stdout: "Profile: thinned from 6 speeds to 2, within 10 m/s\n\n{totals}" }
+    ends = [(0.0, 1480.0), (64.0, 1481.0)]
+    expect run_command("-", input: plan_in(ends, `"thinning": 0.01`)) == CommandResult {
+      stdout: "Profile: thinned from 2 speeds to 2, within 0.01 m/s\n\n{totals}",
+    }
+
+    expect run_command("-", input: plan_in(ends, `"thinning": 0`)) == CommandResult {
+      exit_code: 1,
+      stderr: "bent-sound: thinning: must be from 0.01 to 10 metres a second\n",
+    }
+  })
+}
+
+// These seabeds lie on a sample, and between two, where the speed takes every digit of a float.
+test "the reported profile gives the same fixes and maps, without thinning" with scenarios {
+  with_tool(() => {
+    seabed = each("100", "99.3337", "98.0005")
+    rest = `, "seabed": ` + seabed + `, "beacons"` + (noisy.cut_text(`"beacons"`).1 else "")
+    measured = noisy.cut_text(`"thinning"`).0 + `"thinning": ` + each("0.03", "0.2") + rest
+    first = run_command("--json -", input: measured).stdout
+    (profile, some(results)) = first.cut_text(`,"fixes"`) else panic("the profile comes first")
+    expect run_command("--json -", input: profile + rest)
+      == CommandResult { stdout: `{"fixes"` + results }
   })
 }

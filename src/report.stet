@@ -4,15 +4,30 @@ import unicode
 import ./corrections { Disagreement, FixReport, PingReport }
 import ./coverage { BeaconCoverage, CoverageMap, Grid }
 import ./rings { Point }
+import ./survey { Thinned }
+import ./water { Sample }
 
-pub data Report { fixes: List<FixReport>, maps: List<CoverageMap> }
+// Only a survey with thinning has `thinned`, and the `profile` that was kept.
+pub data Report {
+  thinned: Thinned? = none,
+  profile: List<Sample>? = none,
+  fixes: List<FixReport>,
+  maps: List<CoverageMap>,
+}
 
-Report is Json
+Report is Json { skip thinned }
 
 pub fn Report.as_json(self) -> Text { json.encode(self) + "\n" }
 
 pub fn Report.as_text(self) -> Text {
-  var sections = @fixes.map(fix => fix_text(fix))
+  var sections = List<Text>()
+  if @thinned is some(thinned) and @profile is some(kept) {
+    sections.push(
+      "Profile: thinned from {thinned.measured} speeds to {kept.size}, within {thinned.within} m/s\n"
+    )
+  }
+
+  for fix in @fixes { sections.push(fix_text(fix)) }
   sections.push(totals_text(@fixes))
   for drawn in @maps { sections.push(map_text(drawn, corrections.places(@fixes))) }
   sections.join("\n")
