@@ -53,7 +53,7 @@ A survey is a JSON file like [examples/fjord.json](examples/fjord.json), or `-` 
 - Each misfit is the nearest of the ping's listed ranges, less the straight line from its beacon to the position.
 - In a fix that has positions, a ping with a path is used exactly when its misfit at every position is within the tolerance. There's a disagreement, with that misfit, exactly where one isn't. The pings that it's set against are only tested.
 - In a fix with no position, a ping is inconsistent exactly when its ring can't meet another's, at the survey's tolerance. Working out the gap between two rings is only tested.
-- The positions come from all the listed ranges, at the survey's tolerance. They're separate from each other, two separate beacons agree on each, and they tie in votes. The edges of what each ping allows are cut into pieces where they cross. No piece that was found has more votes, and there's a position if any has two. That last part rests on a check, on every fix, that the best pieces make at least one region.
+- The positions come from all the listed ranges, at the survey's tolerance. They're separate from each other, two separate beacons agree on each, and they tie in votes. The edges of what each ping allows are cut into pieces where they cross. No piece that was found has more votes, and there's a position if any has two.
 - Merging nearby fits invents no position, and only drops one for another within the tolerance of it. Finding the pieces, the regions and the fits is only tested, as is the exact count of votes. So it's only tested that every separate position is found.
 - Each cell of the map counts the beacons whose listed shadows don't cover its center. Where the shadows lie is only tested.
 

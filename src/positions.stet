@@ -146,11 +146,10 @@ fn best_fits(all: [Ring], tolerance: F64) -> List<Point> {
   var on_edges = List<Place>()
   for at, piece in best.pieces {
     invariant every place in on_edges { support(all, place.point, tolerance) == best.votes }
+    invariant on_edges.size > 0 or every done in 0..at { map.of_piece(done) is none }
 
     if map.of_piece(at) is some(region) { on_edges.push(Place { point: piece.point, region }) }
   }
-
-  if on_edges.is_empty() { panic("the piece with the most pings is in a region") }
 
   // A region may have several best fits, such as a position and a mirror image that's close by.
   var fits = List<Place>()
