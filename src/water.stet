@@ -86,8 +86,27 @@ fn speed_between(upper: Sample, lower: Sample, depth: F64) -> F64 {
 // thinning takes amounts that are this close, in m/s, to be equal.
 const rounding = 1e-10
 
+// Every sample between two others is within `amount` of the straight line between those two.
+spec fn is_straight(samples: [Sample], top: Int, bottom: Int, amount: F64) -> Bool {
+  0 <= top < bottom < samples.size and every at in top + 1..bottom {
+    (upper, sample, lower) = (samples[top], samples[at], samples[bottom])
+    share = (sample.depth - upper.depth) / (lower.depth - upper.depth)
+    (sample.speed - (upper.speed + share * (lower.speed - upper.speed))).abs() <= amount + 1e-10
+  }
+}
+
+// The indexes run down from the surface, and only pass over samples where the profile is straight.
+spec fn follow(kept: [Int], samples: [Sample], amount: F64) -> Bool {
+  kept.size > 0
+    and kept[0] == 0
+    and every i in 1..kept.size { is_straight(samples, kept[i - 1], kept[i], amount) }
+}
+
 // Drops samples, but moves the speed at no depth by more than `amount`.
 pub fn Water.thinned(self, amount: F64) -> Water {
+  claim identical(result.samples[0], @samples[0]) and identical(result.seabed(), @seabed())
+  claim identical(result.samples, indexes_to_keep(@samples, amount).map(at => @samples[at]))
+
   Water { samples: indexes_to_keep(@samples, amount).map(at => @samples[at]) }
 }
 
@@ -95,10 +114,14 @@ pub fn Water.thinned(self, amount: F64) -> Water {
 // calls deep as there are samples.
 fn indexes_to_keep(samples: [Sample], amount: F64) -> List<Int> {
   require samples.size >= 2
+  claim follow(result, samples, amount) and result.last() == samples.size - 1
 
   // `ahead` has those that are to be kept below the last of `kept`, with the shallowest last.
   var kept: List<Int> = [0], ahead: List<Int> = [samples.size - 1]
   while ahead.last() is some(bottom) {
+    invariant follow(kept, samples, amount)
+    invariant (ahead.first() else kept[kept.size - 1]) == samples.size - 1
+
     if furthest_off_line(samples, kept[kept.size - 1], bottom, amount) is some(at) {
       ahead.push(at)
     } else {
@@ -113,6 +136,9 @@ fn indexes_to_keep(samples: [Sample], amount: F64) -> List<Int> {
 // Of the samples between two others, finds the first of those that differ most from the line
 // between the two, if they differ by more than `amount`.
 fn furthest_off_line(samples: [Sample], top: Int, bottom: Int, amount: F64) -> Int? {
+  require 0 <= top < bottom < samples.size
+  claim (result is none) == is_straight(samples, top, bottom, amount)
+
   gaps = samples[top + 1..bottom].map(sample => {
     (sample.speed - speed_between(samples[top], samples[bottom], sample.depth)).abs()
   })
