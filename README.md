@@ -31,9 +31,19 @@ A survey is a JSON file like [examples/fjord.json](examples/fjord.json), or `-` 
 |-|-|
 | `profile` | Each `depth` and its sound `speed` in m/s, from depth 0 to the seabed. |
 | `seabed` | Optional. The depth of the flat seabed, which is the profile's deepest by default. |
+| `thinning` | Optional. How far the profile's speeds may be moved to take out noise, from 0.01 to 10 m/s. See below. |
 | `tolerance` | Optional. How far a range may be off and still agree with a position. It's 1 by default. |
 | `beacons` | Each one's `name`, `east`, `north` and `depth`. |
 | `fixes` | For each place where the robot listened: a `name`, its `depth` and its `pings`. A ping has a `beacon` and a one-way time in `seconds`. |
+
+### Thinning a noisy profile
+A measured profile has a few cm/s of noise, which casts shadows that the fjord doesn't have. Thin a finely sampled one, above all if the robot runs near the beacons' depth and good pings come out as inconsistent or lacking a direct path. **About five times the noise is a good amount,** such as `"thinning": 0.1` for 2 cm/s. But a real layer that's weaker than that amount can be lost with the noise, along with the shadows that it really casts.
+
+Thinning keeps the speeds at the surface and the seabed, and drops others where a straight line stays within `thinning` of them. Every path, range, position, shadow and map is then that of the thinned profile. With `--map-margin 0`, [examples/noisy.json](examples/noisy.json) gives [one position](examples/noisy.txt), where without its `thinning` it gives [none](examples/noisy-unthinned.txt). Its report begins:
+
+    Profile: thinned from 14 speeds to 3, within 0.2 m/s
+
+With `--json`, the report begins with the kept `profile`. Giving that back in the same survey, without `thinning`, gives the same fixes and maps.
 
 ## The report
 - **A corrected range** is the straight line from the beacon to the robot. A ping has several if several paths take its time.
@@ -57,6 +67,8 @@ A survey is a JSON file like [examples/fjord.json](examples/fjord.json), or `-` 
 - Merging nearby fits invents no position, and only drops one for another within the tolerance of it. Finding the pieces, the regions and the fits is only tested, as is the exact count of votes. So it's only tested that every separate position is found.
 - Each cell of the map counts the beacons whose listed shadows don't cover its center. Where the shadows lie is only tested.
 
+**Proved,** of thinning. It keeps the speeds at the surface and the seabed, and changes no speed or depth that it keeps. Each speed that it drops is within `thinning`, plus 1e-10 m/s for rounding, of the line between its kept neighbours. It's only tested that it keeps the right speeds and no more, that the depths between samples are as close, and that the survey uses the result.
+
 **Proved,** of single steps of the search. How they're put together, cutting the water at the two depths, and tracing the rays are only tested.
 - The rays come in bands with no gaps between them, from the flattest ray that joins the two depths to a last band with no limit. A band offers a turn above or below exactly where the water on that side is fast enough to turn all of its rays, and swings exactly where both sides are.
 - Merging paths invents none, and only drops one for another within 1 cm of its range. A ping is searched for with its own depths and time, and gets every path that the search returns.
@@ -64,7 +76,7 @@ A survey is a JSON file like [examples/fjord.json](examples/fjord.json), or `-` 
 
 **Checked on every search:** each path stays between the surface and the seabed, to the millimetre, and takes its ping's time, to 2 microseconds. If one didn't, the program would stop. It's proved that no listed path escapes these checks, with one exception: a ping that's early by no more than the tolerance is given the vertical path alone, which is checked to be vertical and in the water. Its range is proved to be shortened to the ping's time. The checks read the depths and the time that tracing gave, and don't trace the path again.
 
-**Tested:** the paths are compared with textbook formulas, and in generated water with a step-by-step integration of the ray equations, both ways: each path that's found arrives, and each ray that arrives is found. The shadows are compared with the paths. Positions are tried on generated beacons and noise, and against two models that look for a region with no position: at every half metre of a small map, and along the slivers near a line of beacons. Votes are compared with every choice of beacons. test/large.py follows a dive of 3000 fixes with late and lost pings, and test/crowded.py tries a fix with 200 pings and one with hundreds of paths. Reading the survey, laying out the map and the printing are only tested.
+**Tested:** the paths are compared with textbook formulas, and in generated water with a step-by-step integration of the ray equations, both ways: each path that's found arrives, and each ray that arrives is found. The shadows are compared with the paths. Positions are tried on generated beacons and noise, and against two models that look for a region with no position: at every half metre of a small map, and along the slivers near a line of beacons. Votes are compared with every choice of beacons. test/large.py follows a dive of 3000 fixes with late and lost pings, and test/crowded.py tries a fix with 200 pings and one with hundreds of paths. Thinning is compared with a model in exact arithmetic, and test/noisy.py follows a dive through eight noisy profiles, and gives each thinned one back. Reading the survey, laying out the map and the printing are only tested.
 
 The C code runs in the program's own process. Nothing is proved about it, and the proofs assume that it leaves the program's memory alone. They cover the runs that finish: it isn't proved that the program never stops early, or that a search ends.
 
@@ -73,4 +85,5 @@ That dive's 18,000 pings take under half a second. These take far longer:
 - **Many paths,** as in a sound channel. In one, a profile of 1000 noisy samples took 0.3 s a ping. On its axis, a fix among beacons 30 km apart took 2 s. At 100 km it took a minute and up to 370 MB, and two beacons gave 43,000 positions.
 - **Many pings in one fix.** Time grows with the cube of their number: 200 took 1.2 s, and 400 took 8 s.
 - **Dozens of beacons that are each within the tolerance of the next.** Counting their votes grows exponentially: a grid of 25 took 0.06 s a fix, and one of 49 took 16 s.
+- **Thinning a long, regular zigzag.** Time grows with the square of its speeds: 22,000 took 0.3 s, and 110,000 took 6 s. A million speeds with random noise took 0.3 s, and the most that a profile can have, 11 million, took 2 s and 1.5 GB.
 - **A sound channel only millimetres thick, or a map thousands of kilometres wide,** where a ray may swing millions of times.
