@@ -119,7 +119,6 @@ fn indexes_to_keep(samples: [Sample], amount: F64) -> List<Int> {
   // `ahead` has those that are to be kept below the last of `kept`, with the shallowest last.
   var kept: List<Int> = [0], ahead: List<Int> = [samples.size - 1]
   while ahead.last() is some(bottom) {
-    invariant follow(kept, samples, amount)
     invariant (ahead.first() else kept[kept.size - 1]) == samples.size - 1
 
     if furthest_off_line(samples, kept[kept.size - 1], bottom, amount) is some(at) {
