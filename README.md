@@ -81,7 +81,7 @@ With `--json`, the report begins with the kept `profile`. Giving that back in th
 The C code runs in the program's own process. Nothing is proved about it, and the proofs assume that it leaves the program's memory alone. They cover the runs that finish: it isn't proved that the program never stops early, or that a search ends.
 
 ## Speed
-That dive's 18,000 pings take under half a second. These take far longer:
+The long dive's 18,000 pings take under half a second. These take far longer:
 - **Many paths,** as in a sound channel. In one, a profile of 1000 noisy samples took 0.3 s a ping. On its axis, a fix among beacons 30 km apart took 2 s. At 100 km it took a minute and up to 370 MB, and two beacons gave 43,000 positions.
 - **Many pings in one fix.** Time grows with the cube of their number: 200 took 1.2 s, and 400 took 8 s.
 - **Dozens of beacons that are each within the tolerance of the next.** Counting their votes grows exponentially: a grid of 25 took 0.06 s a fix, and one of 49 took 16 s.
