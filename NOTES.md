@@ -9,10 +9,13 @@ None.
 3. A ping or a place is only said to lack a direct path if it has none.
 4. When the ranges allow two separate positions, both are reported.
 5. Every ping is listed exactly once, as used, inconsistent or lacking a direct path.
-6. A ping that's listed as used agrees with every position that's reported for it.
+6. A ping that's listed as used agrees with every position that's reported for it and isn't ruled out. If its fix has positions, at least one of them is left.
 7. At every depth, the speed that's used is within `thinning` of the measured profile's, and the seabed stays where it was.
 8. Giving the reported `profile` back in the same survey, without `thinning`, gives the same fixes and maps.
 9. A profile is only thinned, or shown in the report, if the survey has `thinning`. Every path, range, position, shadow and map is then that of the thinned profile, so that's the water that rules 2 and 3 speak of.
+10. The track never guesses. A position is only ruled out if no best track takes it, and a fix is only settled if they all agree on it.
+11. With a track, every position that's reported without one is still reported, unchanged and in the same order.
+12. A survey without `top_speed` has no track, and its fixes' times change nothing in its report.
 
 ## Other rules that a user would notice
 - The seabed is flat. It lies at the deepest sound speed, unless the survey puts it higher. A sill between a beacon and the robot isn't seen.
@@ -25,8 +28,9 @@ None.
 - Thinning comes after the profile is checked, put in order and cut at the seabed. It keeps the speeds at the surface and the seabed. Between two kept neighbours, it finds the speed that differs most from the straight line between them, or the shallowest of several that tie. If that differs by more than `thinning`, it's kept, and the same is done on each side of it. Otherwise every speed between the two is dropped. Kept speeds and depths don't change.
 - In thinning, amounts within 1e-10 m/s of each other are equal, so that rounding decides nothing: 1480.2 differs from 1480 by 0.2, and no more.
 - With `thinning`, the text report begins with the counts of speeds before and after, even if none was dropped. The first has the speed at the seabed, and none below it.
-- A value that no sea could give makes the whole survey invalid: a depth outside 0 to 11,000 m, a speed outside 1000 to 2000 m/s, a coordinate past 10,000 km, a time that isn't above 0 and at most 150 s, a tolerance outside 0.01 to 1000 m, or a `thinning` outside 0.01 to 10 m/s.
+- A value that no sea could give makes the whole survey invalid: a depth outside 0 to 11,000 m, a speed outside 1000 to 2000 m/s, a coordinate past 10,000 km, a travel time that isn't above 0 and at most 150 s, a tolerance outside 0.01 to 1000 m, a `thinning` outside 0.01 to 10 m/s, a `top_speed` outside 0.01 to 100 m/s, or a fix's or the launch's `time` outside 0 to 10,000,000,000 s.
 - So does an unknown field or beacon, a repeated beacon name, a name that's blank or has control characters, a survey with no beacons, or a beacon, robot or map below the seabed.
+- With `top_speed`, so does a fix with no `time`, or one that isn't later than the one before. So does a `launch` without `top_speed`, or later than the first fix. It may be at the first fix's own time, and the survey may have no fixes.
 - A path may touch the surface or the seabed, and a beacon may stand on the seabed.
 - Paths whose ranges are within 1 cm of each other are listed as one, the shortest. At a tolerance of a centimetre or two, that can make a good ping miss.
 - A ping that's quicker than the vertical path, by no more than the tolerance, is given that path. Its range is shortened in proportion to its time, so it's less than the difference in depth.
@@ -36,6 +40,11 @@ None.
 - A region is a connected patch on which the same pings agree. A patch isn't one if it borders on a patch that suits another ping as well, since the ping that it leaves out needn't be wrong.
 - Each region that the most beacons agree on has a position, even if they only agree a micrometre inside the tolerance. A region has several if it holds several best fits, and where no fit lands in one, its position is usually on its edge.
 - In a fix with no position, two pings whose rings can't meet are both inconsistent. Any other ping with a path is used, since it still gives a corrected range.
+- The reach only binds neighbours in a track, and the launch only binds its first position. So each step gets twice the tolerance anew, and closely timed fixes can follow a robot that's faster than `top_speed`.
+- If the launch can reach no position, the best track is empty: every position is ruled out, and every fix is lost.
+- A fix with one position is open if some best tracks take it and others skip it. A fix with no position is lost.
+- An estimate runs between the nearest settled fixes, past any open or lost ones. The launch isn't a fix, so a lost fix before the first settled one has no estimate. Neither the launch nor an estimate marks or widens a map.
+- A ruled-out position still counts in its fix's heading, and keeps its misfits and disagreements. So a lost fix's pings can be inconsistent with no disagreement listed. A lost fix's depth still counts toward the median depth.
 - A map's cell is judged at its center, by the count of beacons alone and not by how well they're placed.
 - A shadow's edges are found to 5 cm, or to a hundred-thousandth of the map's diagonal if that's more. A narrower shadow is left out.
 - A survey with no fixes is only mapped at the depths that `--map-depth` gives.
