@@ -17,13 +17,20 @@ pub type Tolerance = F64 where 0.01 <= it <= 1000.0, "must be from 0.01 to 1000 
 
 pub type Thinning = F64 where 0.01 <= it <= 10.0, "must be from 0.01 to 10 metres a second"
 
+pub type TopSpeed = F64 where 0.01 <= it <= 100.0, "must be from 0.01 to 100 metres a second"
+
+pub type Time = F64 where 0.0 <= it <= 1e10, "must be from 0 to 10000000000 seconds"
+
 pub data Beacon { name: Name, east: Coordinate, north: Coordinate, depth: Depth }
 
 // A one-way travel time from a beacon to the robot.
 pub data Ping { beacon: Name, seconds: Seconds }
 
 // The pings that the robot heard at one place.
-pub data Fix { name: Name, depth: Depth, pings: List<Ping> }
+pub data Fix { name: Name, time: Time?, depth: Depth, pings: List<Ping> }
+
+// Where the robot is known to have been, at or before its first fix.
+pub data Launch { time: Time, east: Coordinate, north: Coordinate }
 
 data Measurement { depth: Depth, speed: Speed }
 
@@ -32,6 +39,8 @@ data SurveyFile {
   seabed: Depth?,
   thinning: Thinning?,
   tolerance: Tolerance = 1.0,
+  top_speed: TopSpeed?,
+  launch: Launch?,
   beacons: List<Beacon>,
   fixes: List<Fix>,
 }
@@ -45,6 +54,8 @@ pub type Survey {
   pub readonly sea: Water,
   pub readonly thinned: Thinned?,
   pub readonly tolerance: Tolerance,
+  pub readonly top_speed: TopSpeed?,
+  pub readonly launch: Launch?,
   pub readonly beacons: List<Beacon>,
   pub readonly fixes: List<Fix>,
 }
@@ -87,7 +98,34 @@ pub fn parse(source: [u8]) -> Survey {
     }
   }
 
-  Survey { sea, thinned, tolerance: file.tolerance, beacons: file.beacons, fixes: file.fixes }
+  if file.top_speed is not none {
+    check_times(file.fixes, file.launch)
+  } else if file.launch is not none {
+    fail Invalid { message: "launch: needs top_speed" }
+  }
+
+  Survey {
+    sea,
+    thinned,
+    tolerance: file.tolerance,
+    top_speed: file.top_speed,
+    launch: file.launch,
+    beacons: file.beacons,
+    fixes: file.fixes,
+  }
+}
+
+fn check_times(fixes: [Fix], launch: Launch?) {
+  for i, fix in fixes {
+    time = fix.time else fail Invalid { message: "fixes[{i}].time: is needed with top_speed" }
+    if i > 0 and fixes[i - 1].time is some(before) and time <= before {
+      fail Invalid { message: "fixes[{i}].time: must be later than the fix before, at {before} s" }
+    }
+
+    if i == 0 and launch is some(start) and start.time > time {
+      fail Invalid { message: "launch.time: can't be later than the first fix, at {time} s" }
+    }
+  }
 }
 
 fn place_of(error: json.Error, source: [u8]) -> Text {

@@ -42,6 +42,61 @@ test "a profile is only thinned if the survey asks, and is checked first" {
     == "profile: has two speeds at the same depth"
 }
 
+// A survey with these settings, and a fix at each time. An empty time is left out.
+fn timed_refusal(settings: Str, times: [Str]) -> Text {
+  fixes = times.map(time => {
+    field = if time.is_empty() { "" } else { `"time": ` + time + ", " }
+    `{"name": "x", ` + field + `"depth": 20, "pings": []}`
+  })
+
+  refusal(valid, valid.cut_text(`"fixes"`).0 + settings + `"fixes": [` + fixes.join(", ") + "]}")
+}
+
+const tracked = `"top_speed": 2, `
+
+fn launch_at(time: Str, east: Str = "0") -> Text {
+  `"launch": {"time": ` + time + `, "east": ` + east + `, "north": 0}, `
+}
+
+test "top_speed has to be from 0.01 to 100" {
+  expect timed_refusal(`"top_speed": ` + each("0.01", "100") + ", ", []) == "accepted"
+  expect timed_refusal(`"top_speed": ` + each("0", "-1", "0.0099", "100.01") + ", ", [])
+    == "top_speed: must be from 0.01 to 100 metres a second"
+}
+
+test "a time has to be in range, with or without top_speed" {
+  settings = each("", tracked)
+  expect timed_refusal(settings, ["0", "1e10"]) == "accepted"
+  expect timed_refusal(settings, ["0", each("-0.1", "10000000000.1")])
+    == "fixes[1].time: must be from 0 to 10000000000 seconds"
+}
+
+test "only with top_speed does each fix need a time, later than the one before" {
+  expect timed_refusal("", ["20", "", "5", "5"]) == "accepted"
+  expect timed_refusal(tracked, [""]) == "fixes[0].time: is needed with top_speed"
+  expect timed_refusal(tracked, ["1", "2", ""]) == "fixes[2].time: is needed with top_speed"
+  expect timed_refusal(tracked, ["1", "10", each("10", "9.5")])
+    == "fixes[2].time: must be later than the fix before, at 10 s"
+}
+
+test "a launch needs top_speed, and can't be later than the first fix" {
+  expect timed_refusal(launch_at("0"), ["10"]) == "launch: needs top_speed"
+  expect timed_refusal(tracked + launch_at(each("0", "10")), ["10", "20"]) == "accepted"
+  expect timed_refusal(tracked + launch_at("1e10"), []) == "accepted"
+  expect timed_refusal(tracked + launch_at("10.5"), ["10", "20"])
+    == "launch.time: can't be later than the first fix, at 10 s"
+}
+
+test "a launch has a time and a place, in the usual ranges" {
+  expect timed_refusal(tracked + launch_at("-1"), [])
+    == "launch.time: must be from 0 to 10000000000 seconds"
+  expect timed_refusal(tracked + launch_at("0", "1e8"), [])
+    == "launch.east: must be within 10000 km of the origin"
+  expect timed_refusal(tracked + `"launch": {"time": 0, "east": 0}, `, [])
+    == "launch.north: is needed"
+  expect timed_refusal(tracked + launch_at("0", `0, "depth": 0`), []).starts_with("launch.depth: ")
+}
+
 test "nothing may lie under the seabed" {
   expect refusal(`"depth": 20`, `"depth": 101`)
     == "fixes[0].depth: 101 m is below the seabed, at 100 m"
