@@ -1,9 +1,12 @@
 // Turns each fix's travel times into positions, and accounts for every ping.
+import ./estimates { Estimate }
 import ./paths { Path }
 import ./positions
 import ./promises
+import ./reach { Pace, Spot }
 import ./rings { Point, Ring }
 import ./survey { Beacon, Fix, Ping, Survey }
+import ./tracks { State, Stop, Verdict }
 import ./water
 
 pub table Status | words: Str {
@@ -21,19 +24,23 @@ pub data PingReport {
 }
 
 // `misfits` has an item for each of the fix's pings: how many metres too long its range is for this
-// position, or none if it has no direct path.
-pub data Position { east: F64, north: F64, misfits: List<F64?> }
+// position, or none if it has no direct path. Only a survey with a track has `ruled_out`.
+pub data Position { east: F64, north: F64, misfits: List<F64?>, ruled_out: Bool? = none }
 
 // A ping that can't be right if those in `against` are. Pings and positions are given by index.
 // `metres` is its misfit at the position, or if there's none, the gap between two rings on the map.
 pub data Disagreement { ping: Size, against: List<Size>, position: Size?, metres: F64 }
 
+// Only a survey with a track has the last three fields.
 pub data FixReport {
   name: Text,
   depth: F64,
   positions: List<Position>,
   pings: List<PingReport>,
   disagreements: List<Disagreement>,
+  time: F64? = none,
+  track: State? = none,
+  estimate: Estimate? = none,
 }
 
 // What the search for paths made of one ping.
@@ -70,17 +77,62 @@ pub fn correct_all(site: Survey) -> List<FixReport> {
 
   var reports = List<FixReport>()
   for fix in site.fixes { reports.push(correct(site, fix)) }
+  top_speed = site.top_speed else return reports
+
+  pace = Pace { top_speed, tolerance: site.tolerance }
+  stops = stops_of(site, reports)
+  verdicts = tracks.judge(stops, launch_of(site), pace)
+  estimated = estimates.of_lost_fixes(stops, verdicts, pace)
+  for i in 0..reports.size {
+    reports[i].add_track(stops[i].time, verdicts[i], estimated[i], site.tolerance)
+  }
+
   reports
 }
 
+fn stops_of(site: Survey, reports: [FixReport]) -> List<Stop> {
+  List.filled_by(reports.size, i => Stop {
+    time: site.fixes[i].time else panic("parse checked the times"),
+    points: reports[i].points(),
+  })
+}
+
+fn launch_of(site: Survey) -> Spot? {
+  site.launch.map(launch => Spot { time: launch.time, east: launch.east, north: launch.north })
+}
+
+fn FixReport.add_track(
+  edit self,
+  time: F64,
+  verdict: Verdict,
+  estimate: Estimate?,
+  tolerance: F64,
+) {
+  @time = time
+  @track = verdict.state
+  @estimate = estimate
+  if @positions.is_empty() { return }
+
+  for at, edit position in @positions { position.ruled_out = verdict.ruled_out[at] }
+  for at, edit ping in @pings {
+    ping.status = status_of(at, ping.paths, @positions, @disagreements, tolerance)
+  }
+}
+
 pub fn Position.point(self) -> Point { Point { east: @east, north: @north } }
+
+fn Position.is_left(self) -> Bool { @ruled_out != true }
 
 fn FixReport.points(self) -> List<Point> { @positions.map(position => position.point()) }
 
 fn FixReport.paths(self) -> List<List<Path>> { @pings.map(ping => ping.paths) }
 
-// Returns every position of every fix.
-pub fn places(fixes: [FixReport]) -> List<Point> { fixes.flat_map(fix => fix.points()) }
+// Returns every position of every fix, unless it's ruled out.
+pub fn places(fixes: [FixReport]) -> List<Point> {
+  fixes.flat_map(fix => {
+    fix.positions.filter(position => position.is_left()).map(position => position.point())
+  })
+}
 
 fn correct(site: Survey, fix: Fix) -> FixReport {
   claim promises.lists_each_ping(result, fix)
@@ -258,7 +310,8 @@ fn between_pairs(heard: [Ring?], tolerance: F64) -> List<Disagreement> {
 }
 
 // Where the positions rest on different pings, nothing says which are right, so a ping is only used
-// if they all accept it. With no position, both pings of a pair that can't meet are in doubt.
+// if all those that the track leaves accept it. With no position, both pings of a pair that can't
+// meet are in doubt.
 fn status_of(
   ping: Size,
   its_paths: [Path],
@@ -270,7 +323,8 @@ fn status_of(
   is_consistent = if found.is_empty() {
     not disagreements.any(pair => pair.ping == ping or pair.against.has(ping))
   } else {
-    found.all(position => position.accepts(ping, tolerance))
+    found.any(position => position.is_left())
+      and found.all(position => not position.is_left() or position.accepts(ping, tolerance))
   }
 
   if is_consistent { :used } else { :inconsistent }

@@ -1,24 +1,35 @@
 import ./marching { march }
 import ./waters { samples_of }
 
-// One fix at 20 m. Beacons A to D stand at 100 m, on the corners of a square with this side.
-fn corrected_in(profile: Str, side: F64, pings: [Ping], tolerance: F64) -> FixReport {
-  listed = pings.map(ping => `{"beacon": "` + ping.beacon + `", "seconds": ` + "{ping.seconds}}")
+// Fixes at 20 m, 10 s apart. Beacons A to D stand at 100 m, on the corners of a square.
+fn dive_in(profile: Str, side: F64, heard: [List<Ping>], settings: Str) -> List<FixReport> {
+  fixes = List.filled_by(heard.size, i => {
+    listed =
+      heard[i].map(ping => `{"beacon": "` + ping.beacon + `", "seconds": ` + "{ping.seconds}}")
+    `{"name": "x", "depth": 20, "pings": [` + listed.join(", ") + `], "time": ` + "{10 * i}}"
+  })
+
   site = survey.parse("""
-    \{"profile": [{profile}], "tolerance": {tolerance},
+    \{"profile": [{profile}], {settings},
      "beacons": [\{"name": "A", "east": 0, "north": 0, "depth": 100},
                  \{"name": "B", "east": {side}, "north": 0, "depth": 100},
                  \{"name": "C", "east": 0, "north": {side}, "depth": 100},
                  \{"name": "D", "east": {side}, "north": {side}, "depth": 100}],
-     "fixes": [\{"name": "one", "depth": 20, "pings": [{listed.join(", ")}]}]}
+     "fixes": [{fixes.join(", ")}]}
     """)
-  correct_all(site)[0]
+  correct_all(site)
 }
 
-// A 400 m square, in water whose speed rises by 0.2 m/s for each metre down to a seabed at 120 m.
+fn corrected_in(profile: Str, side: F64, pings: [Ping], tolerance: F64) -> FixReport {
+  dive_in(profile, side, [pings], "\"tolerance\": {tolerance}")[0]
+}
+
+// The speed rises by 0.2 m/s for each metre down to a seabed at 120 m.
+const rising = `{"depth": 0, "speed": 1450}, {"depth": 120, "speed": 1474}`
+
+// A 400 m square, in that water.
 fn corrected(pings: [Ping], tolerance: F64 = 1.0) -> FixReport {
-  profile = `{"depth": 0, "speed": 1450}, {"depth": 120, "speed": 1474}`
-  corrected_in(profile, 400.0, pings, tolerance)
+  corrected_in(rising, 400.0, pings, tolerance)
 }
 
 // The textbook's travel time over a straight-line range, in that water.
@@ -191,5 +202,66 @@ test "whatever is heard, the statuses and the disagreements tell one story" (
     })
 
     expect (ping.status == :inconsistent) == is_accused
+  }
+}
+
+// The reach from one fix to the next is 22 m.
+fn tracked(heard: [List<Ping>]) -> List<FixReport> {
+  dive_in(rising, 400.0, heard, `"top_speed": 2`)
+}
+
+test "the track says which of three pings that agree in pairs is wrong" {
+  good = pings_at(80.0, 200.0)
+  dive = tracked([pings_at(70.0, 200.0), [good[0], good[1], ping_of("C", 260.0)]])
+  expect dive[1].track == :settled and dive[1].statuses() == [:used, :used, :inconsistent]
+  expect places(dive).map(point => point.east.round()) == [70.0, 80.0]
+}
+
+test "in an open fix, a ping has to agree with every position that's left" {
+  good = pings_at(80.0, 200.0)
+  echo = pings_at(80.0, 190.0)[2]
+  dive = tracked([good, [good[0], good[1], echo]])
+  expect dive[1].track == :open and dive[1].positions.count(position => position.is_left()) == 3
+  expect dive[1].statuses() == [:inconsistent, :inconsistent, :inconsistent]
+}
+
+test "no ping is used if every position is ruled out, but one is if there's no position" {
+  here = pings_at(80.0, 200.0)
+  stray = pings_at(300.0, 200.0) + [Ping { beacon: "A", seconds: 9.0 }]
+  dive = tracked([here, stray, [here[0]], here])
+  expect dive.map(fix => fix.track == :lost) == [false, true, true, false]
+  expect dive[1].statuses()
+    == [:inconsistent, :inconsistent, :inconsistent, :inconsistent, :no_direct_path]
+  expect dive[2].statuses() == [:used] and dive[2].estimate is not none
+  expect places(dive).size == 2
+}
+
+test "the reach takes twice the survey's tolerance" {
+  (tolerance, state) = each(("5.1", State.settled), ("4.9", State.open))
+  heard = [pings_at(80.0, 200.0), pings_at(110.0, 200.0)]
+  dive = dive_in(rising, 400.0, heard, `"top_speed": 2, "tolerance": ` + tolerance)
+  expect dive.all(fix => fix.track == state)
+}
+
+type Heard { east: Aside, last_beacon: Corner, has_echo: Bool }
+
+test "of what's reported without it, a track only changes statuses in fixes with positions" (
+  drawn: [Heard; 3],
+) {
+  heard = drawn.map(item => {
+    var pings = copy pings_at(10.0 * F64(item.east), 150.0)[..item.last_beacon + 1]
+    if item.has_echo { pings[0].seconds += 0.03 }
+    pings
+  })
+
+  alone = dive_in(rising, 400.0, heard, `"tolerance": 1`)
+  for i, fix in tracked(heard) {
+    var bare = FixReport { ..fix, time: none, track: none, estimate: none }
+    for edit position in bare.positions { position.ruled_out = none }
+    if not fix.positions.is_empty() {
+      for at, edit ping in bare.pings { ping.status = alone[i].pings[at].status }
+    }
+
+    expect bare == alone[i]
   }
 }

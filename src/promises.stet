@@ -24,12 +24,19 @@ spec fn is_within(position: Position, ping: Int, tolerance: F64) -> Bool {
     and -tolerance <= misfit <= tolerance
 }
 
+spec fn has_one_left(found: [Position]) -> Bool {
+  any position in found { position.ruled_out != true }
+}
+
 // A ping lacks a direct path exactly if none is listed. Otherwise, if there are positions, it's
-// used exactly if it's within the tolerance of them all.
+// used exactly if one is left, and it's within the tolerance of all those that aren't ruled out.
 spec fn is_fair(ping: PingReport, at: Int, found: [Position], tolerance: F64) -> Bool {
   (ping.status == :no_direct_path) == (ping.paths.size == 0)
     and if ping.paths.size > 0 and found.size > 0 {
-      (ping.status == :used) == every position in found { is_within(position, at, tolerance) }
+      (ping.status == :used)
+        == (has_one_left(found) and every position in found {
+          position.ruled_out == true or is_within(position, at, tolerance)
+        })
     }
 }
 
@@ -148,7 +155,10 @@ spec fn reaches(ping: PingReport, position: Position, fix: Fix, site: Survey) ->
 pub spec fn used_pings_agree(report: FixReport, fix: Fix, site: Survey) -> Bool {
   every ping in report.pings {
     if ping.status == :used {
-      every position in report.positions { reaches(ping, position, fix, site) }
+      (report.positions.size == 0 or has_one_left(report.positions))
+        and every position in report.positions {
+          position.ruled_out == true or reaches(ping, position, fix, site)
+        }
     }
   }
 }
