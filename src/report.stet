@@ -5,17 +5,22 @@ import ./corrections { Disagreement, FixReport, PingReport }
 import ./coverage { BeaconCoverage, CoverageMap, Grid }
 import ./rings { Point }
 import ./survey { Thinned }
+import ./tracks { State }
 import ./water { Sample }
 
 // Only a survey with thinning has `thinned`, and the `profile` that was kept.
 pub data Report {
   thinned: Thinned? = none,
   profile: List<Sample>? = none,
+  has_track: Bool = false,
   fixes: List<FixReport>,
   maps: List<CoverageMap>,
 }
 
-Report is Json { skip thinned }
+Report is Json {
+  skip thinned
+  skip has_track
+}
 
 pub fn Report.as_json(self) -> Text { json.encode(self) + "\n" }
 
@@ -28,7 +33,9 @@ pub fn Report.as_text(self) -> Text {
   }
 
   for fix in @fixes { sections.push(fix_text(fix)) }
-  sections.push(totals_text(@fixes))
+  var totals = totals_text(@fixes)
+  if @has_track { totals.add(track_totals_text(@fixes)) }
+  sections.push(totals)
   for drawn in @maps { sections.push(map_text(drawn, corrections.places(@fixes))) }
   sections.join("\n")
 }
@@ -37,8 +44,11 @@ pub fn Report.as_text(self) -> Text {
 fn fix_text(fix: FixReport) -> Text {
   var text = "Fix {fix.name}, at depth {fix.depth} m: {outcome(fix)}\n"
   for at, position in fix.positions {
-    text.add("  position {at + 1}: east {metres(position.east)}, north {metres(position.north)}\n")
+    text.add("  position {at + 1}: east {metres(position.east)}, north {metres(position.north)}")
+    text.add(if position.ruled_out == true { " (ruled out)\n" } else { "\n" })
   }
+
+  if fix.track is some(state) { text.add("  track: {state.name}{estimate_text(fix)}\n") }
 
   var rows: List<List<Text>> = [["ping", "beacon", "seconds", "status", "corrected range (m)"]]
   for at, ping in fix.pings {
@@ -60,6 +70,11 @@ fn outcome(fix: FixReport) -> Text {
     1 => "1 position"
     else => "{fix.positions.size} possible positions"
   }
+}
+
+fn estimate_text(fix: FixReport) -> Text {
+  at = fix.estimate else return ""
+  ", estimated at east {metres(at.east)}, north {metres(at.north)}, within {metres(at.within)} m"
 }
 
 fn ranges_text(ping: PingReport) -> Text {
@@ -91,6 +106,11 @@ fn totals_text(fixes: [FixReport]) -> Text {
   })
 
   "Pings: {counts.join(", ")}\n"
+}
+
+fn track_totals_text(fixes: [FixReport]) -> Text {
+  counts = State.all.map(state => "{fixes.count(fix => fix.track == state)} {state.name}")
+  "Track: {counts.join(", ")}\n"
 }
 
 const legend = """
