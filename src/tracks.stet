@@ -1,5 +1,6 @@
 // Follows the robot from fix to fix, and finds what all of the best tracks agree on. There may be
 // exponentially many, so they're measured and never listed.
+import ./ends { End, Ends }
 import ./reach { Pace, Spot }
 import ./rings { Point }
 
@@ -14,6 +15,8 @@ pub data Verdict { state: State, ruled_out: List<Bool> }
 pub fn Stop.spot(self, at: Int) -> Spot {
   Spot { time: @time, east: @points[at].east, north: @points[at].north }
 }
+
+fn Stop.spots(self) -> List<Spot> { List.filled_by(@points.size, at => @spot(at)) }
 
 pub fn judge(stops: [Stop], launch: Spot?, pace: Pace) -> List<Verdict> {
   ranks = ranks_in_best_tracks(stops, launch, pace)
@@ -64,16 +67,16 @@ fn ranks_in_best_tracks(stops: [Stop], launch: Spot?, pace: Pace) -> List<List<I
 // For each position of each fix, returns the size of the longest track that ends there. That's 0 if
 // no track from the launch gets there.
 fn longest_tracks(stops: [Stop], launch: Spot?, pace: Pace) -> List<List<Int>> {
-  var ends = List<(Spot, Int)>(), sizes = List<List<Int>>()
+  var earlier = Ends(stops.flat_map(stop => stop.spots()), pace), sizes = List<List<Int>>()
   for stop in stops {
     row = List.filled_by(stop.points.size, at => {
       spot = stop.spot(at)
-      before = ends.filter(end => pace.joins(end.0, spot)).map(end => end.1).max() else 0
+      before = earlier.longest_within_reach(spot, pace)
       if before > 0 or can_start_at(spot, launch, pace) { before + 1 } else { 0 }
     })
 
     // These are added afterward, so that no track takes two positions from one fix.
-    for at, size in row { ends.push((stop.spot(at), size)) }
+    for at, size in row { earlier.add(End { spot: stop.spot(at), size }) }
     sizes.push(row)
   }
 

@@ -1,0 +1,78 @@
+#!/usr/bin/env python3
+"""Follows a day's dive among three beacons, with echoes and missed pings, through the built program."""
+import json
+import math
+import os
+import random
+import subprocess
+
+FIXES = 40_000
+BEACONS = [(0, 0), (1000, 0), (450, 900)]
+START = 1_800_000_000
+
+random.seed(1)
+fixes, truths = [], []
+for number in range(FIXES):
+    time = 2.16 * number
+    place = (500 + 300 * math.sin(time / 300), 300 + 150 * math.sin(time / 170))  # Under 1.4 m/s
+    pings = []
+    for i, beacon in enumerate(BEACONS):
+        if random.random() < 0.1:
+            continue
+        echo = random.uniform(30, 90) if random.random() < 0.1 else 0
+        metres = math.hypot(math.dist(place, beacon), 40) + random.uniform(-0.02, 0.02) + echo
+        pings.append({"beacon": f"b{i}", "seconds": metres / 1500})
+    fixes.append({"name": str(number), "time": START + time, "depth": 50, "pings": pings})
+    truths.append(place)
+
+
+def run(**settings):
+    survey = {
+        "profile": [{"depth": 0, "speed": 1500}, {"depth": 100, "speed": 1500}],
+        "beacons": [{"name": f"b{i}", "east": x, "north": y, "depth": 90} for i, (x, y) in enumerate(BEACONS)],
+        "fixes": fixes,
+        **settings,
+    }
+    command = [os.environ["PROGRAM"], "--json", "-"]
+    output = subprocess.run(command, input=json.dumps(survey).encode(), stdout=subprocess.PIPE, check=True)
+    return json.loads(output.stdout)["fixes"]
+
+
+def error(place, truth):
+    return math.dist((place["east"], place["north"]), truth)
+
+
+def unchanged_part(report):
+    positions = [(at["east"], at["north"], at["misfits"]) for at in report["positions"]]
+    return positions, [{**ping, "status": None} for ping in report["pings"]], report["disagreements"]
+
+
+alone = [unchanged_part(report) for report in run()]
+seconds_alone = os.times().children_user
+
+
+def follow(**settings):
+    seconds_before = os.times().children_user
+    reports = run(**settings)
+    assert os.times().children_user - seconds_before < 4 * seconds_alone, "the track is slow"
+    assert [unchanged_part(report) for report in reports] == alone
+    return reports
+
+
+def count(reports, state):
+    return sum(report["track"] == state for report in reports)
+
+
+reports = follow(top_speed=1.5)
+assert count(reports, "open") < FIXES / 1000
+settled = [number for number, report in enumerate(reports) if report["track"] == "settled"]
+for number, (report, truth) in enumerate(zip(reports, truths)):
+    for at in report["positions"]:
+        assert error(at, truth) > 1 if at["ruled_out"] else error(at, truth) < 10, report
+    assert ("estimate" in report) == (report["track"] == "lost" and settled[0] < number < settled[-1])
+    if "estimate" in report:
+        assert error(report["estimate"], truth) <= report["estimate"]["within"], report
+
+# These leave most positions with nothing recent in reach, which is the slowest to search.
+assert count(follow(top_speed=0.01), "lost") > 0.9 * FIXES
+assert count(follow(top_speed=1.5, launch={"time": START, "east": 1e6, "north": 0}), "lost") == FIXES
