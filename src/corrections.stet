@@ -83,8 +83,22 @@ pub fn correct_all(site: Survey) -> List<FixReport> {
   stops = stops_of(site, reports)
   verdicts = tracks.judge(stops, launch_of(site), pace)
   estimated = estimates.of_lost_fixes(stops, verdicts, pace)
+  spec alone = reports
   for i in 0..reports.size {
+    invariant reports.size == alone.size
+    invariant every done in 0..i { promises.keeps_findings(alone[done], reports[done]) }
+    invariant every later in i..reports.size { identical(alone[later], reports[later]) }
+    invariant every report in reports { promises.is_fair_to_all(report, site.tolerance) }
+
     reports[i].add_track(stops[i].time, verdicts[i], estimated[i], site.tolerance)
+  }
+
+  prove every i, fix in site.fixes {
+    promises.measures_misfits(reports[i], fix, site)
+      and promises.used_pings_agree(reports[i], fix, site)
+  } by {
+    promises.misfits_are_kept(alone[i], reports[i], fix, site)
+    promises.fair_pings_agree(reports[i], fix, site)
   }
 
   reports
@@ -108,6 +122,9 @@ fn FixReport.add_track(
   estimate: Estimate?,
   tolerance: F64,
 ) {
+  claim promises.keeps_findings(old self, self)
+  claim if promises.is_fair_to_all(old self, tolerance) { promises.is_fair_to_all(self, tolerance) }
+
   @time = time
   @track = verdict.state
   @estimate = estimate

@@ -221,3 +221,30 @@ pub spec fn are_the_misses(listed: [Disagreement], found: [Position], tolerance:
 pub spec fn explains_misfits(report: FixReport, tolerance: F64) -> Bool {
   report.positions.size == 0 or are_the_misses(report.disagreements, report.positions, tolerance)
 }
+
+// The track leaves every position, path and disagreement as it was, and in its place. In a fix with
+// no position, it leaves the statuses too.
+pub spec fn keeps_findings(alone: FixReport, tracked: FixReport) -> Bool {
+  tracked.name == alone.name
+    and identical(tracked.depth, alone.depth)
+    and identical(tracked.disagreements, alone.disagreements)
+    and tracked.positions.size == alone.positions.size
+    and tracked.pings.size == alone.pings.size
+    and (alone.positions.size > 0 or identical(tracked.pings, alone.pings))
+    and (every at, position in tracked.positions {
+      identical(position, Position { ..alone.positions[at], ruled_out: position.ruled_out })
+    })
+    and every at, ping in tracked.pings {
+      identical(ping, PingReport { ..alone.pings[at], status: ping.status })
+    }
+}
+
+pub proof fn misfits_are_kept(alone: FixReport, tracked: FixReport, fix: Fix, site: Survey) {
+  require keeps_findings(alone, tracked), measures_misfits(alone, fix, site)
+  claim measures_misfits(tracked, fix, site)
+}
+
+pub proof fn fair_pings_agree(report: FixReport, fix: Fix, site: Survey) {
+  require is_fair_to_all(report, site.tolerance), measures_misfits(report, fix, site)
+  claim used_pings_agree(report, fix, site)
+}
