@@ -10,13 +10,39 @@ pub data End { spot: Spot, size: Int }
 // A k-d tree over the map and time. An end is kept in the half whose bounds hold it, or else in
 // `own`.
 pub type Ends { longest: Int = 0, own: List<End> = [], halves: List<Half> = [] }
+  claim @halves.size == 0 or @halves.size == 2
+  claim every end: End {
+    if @has(end) { end.size <= @longest }
+  }
 
 type Half { bounds: Bounds, ends: Ends }
+  claim every end: End {
+    if @ends.has(end) { @bounds.hold(end.spot) }
+  }
+
+pub spec fn Ends.has(self, end: End) -> Bool {
+  (any own in @own { identical(own, end) })
+    or (@halves.size == 2 and (@halves[0].ends.has(end) or @halves[1].ends.has(end)))
+}
+
+pub spec fn Ends.has_none_longer(self, size: Int, spot: Spot, pace: Pace) -> Bool {
+  every end: End {
+    if @has(end) and pace.joins(end.spot, spot) { end.size <= size }
+  }
+}
+
+pub spec fn Ends.has_one_of(self, size: Int, spot: Spot, pace: Pace) -> Bool {
+  any end: End {
+    @has(end) and pace.joins(end.spot, spot) and end.size == size
+  }
+}
 
 const spots_in_a_leaf = 16
 
 // Returns an empty tree, shaped for ends at these spots. Its shape only affects its speed.
 pub fn Ends.new(spots: [Spot], pace: Pace) -> Ends {
+  claim every end: End { not result.has(end) }
+
   if spots.size <= spots_in_a_leaf { return Ends {} }
   (lower, upper) = halved(spots, pace)
   if lower.is_empty() or upper.is_empty() { return Ends {} }
@@ -49,6 +75,10 @@ fn in_metres(spot: Spot, pace: Pace) -> [F64; 3] {
 }
 
 pub fn Ends.add(edit self, end: End) {
+  claim every other: End {
+    @has(other) == ((old self).has(other) or identical(other, end))
+  }
+
   @longest = max(@longest, end.size)
   match @halves.find_where(half => half.bounds.hold(end.spot)) {
     some(at) => @halves[at].ends.add(end)
@@ -59,21 +89,39 @@ pub fn Ends.add(edit self, end: End) {
 // Returns the size of the longest track that ends within reach of the spot, or `at_least` if that's
 // more.
 pub fn Ends.longest_within_reach(self, spot: Spot, pace: Pace, at_least: Int = 0) -> Int {
+  claim result >= at_least and @has_none_longer(result, spot, pace)
+  claim result == at_least or @has_one_of(result, spot, pace)
+
   var most = at_least
   for end in @own {
     if end.size > most and pace.joins(end.spot, spot) { most = end.size }
   }
 
-  // What's found in the more promising half usually saves searching the other.
-  [a, b] = @halves else return most
-  if a.ends.longest >= b.ends.longest {
-    b.search(spot, pace, a.search(spot, pace, most))
-  } else {
-    a.search(spot, pace, b.search(spot, pace, most))
+  if @halves.is_empty() { return most }
+  prove every half in @halves {
+    every end: End {
+      if half.ends.has(end) and pace.joins(end.spot, spot) { pace.may_join(half.bounds, spot) }
+    }
+  } by {
+    reach.bounds_miss_nothing(pace, half.bounds, end.spot, spot)
   }
-}
 
-fn Half.search(self, spot: Spot, pace: Pace, at_least: Int) -> Int {
-  if @ends.longest <= at_least or not pace.may_join(@bounds, spot) { return at_least }
-  @ends.longest_within_reach(spot, pace, at_least)
+  // What's found in the more promising half usually saves searching the other.
+  order = if @halves[0].ends.longest >= @halves[1].ends.longest { [0, 1] } else { [1, 0] }
+  for i, at in order {
+    invariant most >= at_least and (most == at_least or @has_one_of(most, spot, pace))
+    invariant every end in @own {
+      if pace.joins(end.spot, spot) { end.size <= most }
+    }
+
+    invariant i < 1 or @halves[order[0]].ends.has_none_longer(most, spot, pace)
+    invariant i < 2 or @halves[order[1]].ends.has_none_longer(most, spot, pace)
+
+    half = @halves[at]
+    if half.ends.longest > most and pace.may_join(half.bounds, spot) {
+      most = half.ends.longest_within_reach(spot, pace, most)
+    }
+  }
+
+  most
 }

@@ -47,10 +47,14 @@ pub fn Pace.joins(self, a: Spot, b: Spot) -> Bool {
 
 // Whether anything inside the bounds is within reach of the spot.
 pub fn Pace.may_join(self, bounds: Bounds, spot: Spot) -> Bool {
-  east = min(max(spot.east, bounds.low.east), bounds.high.east)
-  north = min(max(spot.north, bounds.low.north), bounds.high.north)
+  east = nearest(spot.east, bounds.low.east, bounds.high.east)
+  north = nearest(spot.north, bounds.low.north, bounds.high.north)
   @joins(Spot { time: bounds.low.time, east, north }, spot)
     or @joins(Spot { time: bounds.high.time, east, north }, spot)
+}
+
+fn nearest(to: F64, low: F64, high: F64) -> F64 {
+  if to < low { low } else if high < to { high } else { to }
 }
 
 // Unlike `abs` and `hypot`, these two can be proved to keep numbers in order despite rounding.
@@ -59,3 +63,55 @@ fn apart(a: F64, b: F64) -> F64 {
 }
 
 fn length(east: F64, north: F64) -> F64 { (east * east + north * north).sqrt() }
+
+// Even with rounding, `may_join` misses nothing.
+pub proof fn bounds_miss_nothing(pace: Pace, bounds: Bounds, inside: Spot, spot: Spot) {
+  require bounds.hold(inside), pace.joins(inside, spot)
+  claim pace.may_join(bounds, spot)
+
+  Bounds { low, high } = bounds
+  gaps_keep_order(spot.east, low.east, inside.east, high.east)
+  gaps_keep_order(spot.north, low.north, inside.north, high.north)
+  gaps_keep_order(spot.time, low.time, inside.time, high.time)
+  lengths_keep_order(
+    apart(nearest(spot.east, low.east, high.east), spot.east),
+    apart(nearest(spot.north, low.north, high.north), spot.north),
+    apart(inside.east, spot.east),
+    apart(inside.north, spot.north),
+  )
+  reaches_keep_order(pace, apart(inside.time, spot.time), apart(low.time, spot.time))
+  reaches_keep_order(pace, apart(inside.time, spot.time), apart(high.time, spot.time))
+}
+
+proof fn gaps_keep_order(to: F64, low: F64, inside: F64, high: F64) {
+  require low <= inside <= high
+  claim 0.0 <= apart(nearest(to, low, high), to) <= apart(inside, to)
+  claim apart(inside, to) <= apart(low, to) or apart(inside, to) <= apart(high, to)
+}
+
+proof fn reaches_keep_order(pace: Pace, short: F64, long: F64) {
+  claim if 0.0 <= short <= long { pace.reach(short) <= pace.reach(long) }
+}
+
+proof fn lengths_keep_order(east: F64, north: F64, more_east: F64, more_north: F64) {
+  require 0.0 <= east <= more_east, 0.0 <= north <= more_north
+  claim length(east, north) <= length(more_east, more_north)
+
+  squares_keep_order(east, more_east)
+  squares_keep_order(north, more_north)
+  roots_keep_order(east * east, north * north, more_east * more_east, more_north * more_north)
+}
+
+proof fn squares_keep_order(less: F64, more: F64) {
+  require 0.0 <= less <= more
+  claim 0.0 <= less * less <= more * more
+
+  if more < F64.infinity() { prove less * less <= less * more <= more * more }
+}
+
+proof fn roots_keep_order(a: F64, b: F64, more_a: F64, more_b: F64) {
+  require 0.0 <= a <= more_a, 0.0 <= b <= more_b
+  claim (a + b).sqrt() <= (more_a + more_b).sqrt()
+
+  prove a + b <= more_a + b <= more_a + more_b
+}
