@@ -64,6 +64,10 @@ fn apart(a: F64, b: F64) -> F64 {
 
 fn length(east: F64, north: F64) -> F64 { (east * east + north * north).sqrt() }
 
+pub proof fn joins_both_ways(pace: Pace, a: Spot, b: Spot) {
+  claim pace.joins(a, b) == pace.joins(b, a)
+}
+
 // Even with rounding, `may_join` misses nothing.
 pub proof fn bounds_miss_nothing(pace: Pace, bounds: Bounds, inside: Spot, spot: Spot) {
   require bounds.hold(inside), pace.joins(inside, spot)
