@@ -55,6 +55,9 @@ pub fn correct_all(site: Survey) -> List<FixReport> {
   claim every i in 0..result.size { promises.used_pings_agree(result[i], site.fixes[i], site) }
   claim every report in result { promises.has_separate_positions(report, site.tolerance) }
   claim every report in result { promises.explains_misfits(report, site.tolerance) }
+  claim every i, report in result {
+    promises.never_guesses(report, i, promises.listed_stops(result), site)
+  }
 
   // The positions are all those that the listed paths' rings give, at the survey's tolerance.
   claim every i in 0..result.size {
@@ -87,10 +90,17 @@ pub fn correct_all(site: Survey) -> List<FixReport> {
   for i in 0..reports.size {
     invariant reports.size == alone.size
     invariant every done in 0..i { promises.keeps_findings(alone[done], reports[done]) }
+    invariant every done in 0..i { reports[done].shows(stops[done].time, verdicts[done]) }
     invariant every later in i..reports.size { identical(alone[later], reports[later]) }
     invariant every report in reports { promises.is_fair_to_all(report, site.tolerance) }
 
     reports[i].add_track(stops[i].time, verdicts[i], estimated[i], site.tolerance)
+  }
+
+  prove every i, report in reports { identical(report.points(), stops[i].points) }
+  prove identical(promises.listed_stops(reports), stops)
+  prove every i, report in reports {
+    report.positions.map(position => position.ruled_out == true) == verdicts[i].ruled_out
   }
 
   prove every i, fix in site.fixes {
@@ -115,6 +125,12 @@ fn launch_of(site: Survey) -> Spot? {
   site.launch.map(launch => Spot { time: launch.time, east: launch.east, north: launch.north })
 }
 
+spec fn FixReport.shows(self, time: F64, verdict: Verdict) -> Bool {
+  identical(@time, some(time))
+    and @track == verdict.state
+    and every at, position in @positions { position.ruled_out == verdict.ruled_out.get(at) }
+}
+
 fn FixReport.add_track(
   edit self,
   time: F64,
@@ -122,6 +138,7 @@ fn FixReport.add_track(
   estimate: Estimate?,
   tolerance: F64,
 ) {
+  claim @shows(time, verdict)
   claim promises.keeps_findings(old self, self)
   claim if promises.is_fair_to_all(old self, tolerance) { promises.is_fair_to_all(self, tolerance) }
 
@@ -153,6 +170,7 @@ pub fn places(fixes: [FixReport]) -> List<Point> {
 
 fn correct(site: Survey, fix: Fix) -> FixReport {
   claim promises.lists_each_ping(result, fix)
+  claim promises.has_no_track(result)
   claim promises.is_fair_to_all(result, site.tolerance)
   claim promises.lists_real_paths(result, site)
   claim promises.measures_misfits(result, fix, site)

@@ -3,8 +3,10 @@
 import ./corrections { Disagreement, FixReport, PingReport, Position }
 import ./paths { Path }
 import ./positions { are_separate }
+import ./reach { Pace, Spot }
 import ./rings { Ring }
 import ./survey { Beacon, Fix, Ping, Survey }
+import ./tracks { Stop, Verdict }
 import ./water { to_millimetre }
 
 // Every ping is listed exactly once, in its own place, and so has exactly one status.
@@ -247,4 +249,35 @@ pub proof fn misfits_are_kept(alone: FixReport, tracked: FixReport, fix: Fix, si
 pub proof fn fair_pings_agree(report: FixReport, fix: Fix, site: Survey) {
   require is_fair_to_all(report, site.tolerance), measures_misfits(report, fix, site)
   claim used_pings_agree(report, fix, site)
+}
+
+pub spec fn has_no_track(report: FixReport) -> Bool {
+  report.time is none
+    and report.track is none
+    and report.estimate is none
+    and every position in report.positions { position.ruled_out is none }
+}
+
+// Each fix's reported time and positions. With a track, no time is missing.
+pub spec fn listed_stops(reports: [FixReport]) -> [Stop] {
+  reports.map(report => Stop {
+    time: report.time else F64.nan(),
+    points: report.positions.map(position => position.point()),
+  })
+}
+
+// The report of the fix at this index has the survey's time, and only says what all of the best
+// tracks agree on, at the survey's own launch, top speed and tolerance.
+pub spec fn never_guesses(report: FixReport, fix: Int, stops: [Stop], site: Survey) -> Bool {
+  top_speed = site.top_speed else return has_no_track(report)
+  state = report.track else return false
+  time = site.fixes[fix].time else return false
+  report.time == F64(time)
+    and tracks.is_no_guess(
+      Verdict { state, ruled_out: report.positions.map(position => position.ruled_out == true) },
+      fix,
+      stops,
+      site.launch.map(at => Spot { time: at.time, east: at.east, north: at.north }),
+      Pace { top_speed, tolerance: site.tolerance },
+    )
 }
