@@ -211,6 +211,7 @@ fn correct(site: Survey, fix: Fix) -> FixReport {
 
   var pings = List<PingReport>()
   for at, ping in fix.pings {
+    invariant every done in pings { promises.could_be_heard(done.paths, done.seconds, site) }
     invariant if found.is_empty() {
       every i, done in pings {
         (done.status == :inconsistent) == promises.is_in_doubt(heard, i, site.tolerance)
@@ -232,6 +233,7 @@ fn correct(site: Survey, fix: Fix) -> FixReport {
     }
   }
 
+  prove every ping in pings { promises.could_be_heard(ping.paths, ping.seconds, site) }
   prove identical(pings.map(ping => ping.paths), traced.map(item => item.paths))
   prove identical(rings_of(site, fix, pings.map(ping => ping.paths)), heard)
   prove identical(found.map(position => position.point()), points)

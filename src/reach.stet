@@ -102,7 +102,7 @@ proof fn lengths_keep_order(east: F64, north: F64, more_east: F64, more_north: F
   claim length(east, north) <= length(more_east, more_north)
 
   squares_keep_order(east, more_east)
-  squares_keep_order(north, more_north)
+  squares_keep_order(north, more_north)  // The same goes for both sides.
   roots_keep_order(east * east, north * north, more_east * more_east, more_north * more_north)
 }
 

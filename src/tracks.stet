@@ -124,8 +124,6 @@ fn count_each(ranks: [List<Int?>]) -> Map<Int, Int> {
 
   var counts = Map<Int, Int>()
   for fix, row in ranks {
-    invariant show_rivals(counts, ranks, fix, 0)
-
     for at, item in row {
       invariant show_rivals(counts, ranks, fix, at)
 

@@ -91,10 +91,7 @@ proof fn reversed_sizes_count_down(sizes: [List<Int>], stops: [Stop], pace: Pace
         and size_at(sizes.reversed(), pick) >= 1
     }
   } by {
-    prove identical(stops.reversed()[stops.size - 1 - pick.fix], stops[pick.fix])
-    prove sizes.reversed()[pick.fix] == sizes[stops.size - 1 - pick.fix]
     prove pick.mirrored(stops).is_in(stops.reversed())
-    prove size_at(sizes, pick.mirrored(stops)) >= 1
   }
 
   prove every from: Pick {
@@ -188,7 +185,6 @@ proof fn sizes_cover_the_way_on(
   sizes_cover_the_way_there(track, i, up_to, stops, launch, pace)
   if i + 1 < track.picks.size {
     sizes_cover_the_way_on(track, i + 1, up_to, onward, stops, launch, pace)
-    prove track.picks[i].leads_to(track.picks[i + 1], stops, pace)
   } else {
     some_track_ends_at(track.picks[i], up_to, stops, launch, pace)
   }
