@@ -33,8 +33,10 @@ A survey is a JSON file like [examples/fjord.json](examples/fjord.json), or `-` 
 | `seabed` | Optional. The depth of the flat seabed, which is the profile's deepest by default. |
 | `thinning` | Optional. How far the profile's speeds may be moved to take out noise, from 0.01 to 10 m/s. See below. |
 | `tolerance` | Optional. How far a range may be off and still agree with a position. It's 1 by default. |
+| `top_speed` | Optional. The robot's top speed over the ground, from 0.01 to 100 m/s. It asks for a track. See below. |
+| `launch` | Optional, with `top_speed`. A known `time`, `east` and `north`, no later than the first fix. |
 | `beacons` | Each one's `name`, `east`, `north` and `depth`. |
-| `fixes` | For each place where the robot listened: a `name`, its `depth` and its `pings`. A ping has a `beacon` and a one-way time in `seconds`. |
+| `fixes` | For each place where the robot listened: a `name`, its `depth` and its `pings`. A ping has a `beacon` and a one-way time in `seconds`. A fix may have a `time`, from 0 to 10,000,000,000 seconds. With `top_speed`, each needs one, later than the one before. |
 
 ### Thinning a noisy profile
 A measured profile has a few cm/s of noise, which casts shadows that the fjord doesn't have. Thin a finely sampled one, above all if the robot runs near the beacons' depth and good pings come out as inconsistent or lacking a direct path. **About five times the noise is a good amount,** such as `"thinning": 0.1` for 2 cm/s. But a real layer that's weaker than that amount can be lost with the noise, along with the shadows that it really casts.
@@ -45,10 +47,32 @@ Thinning keeps the speeds at the surface and the seabed, and drops others where 
 
 With `--json`, the report begins with the kept `profile`. Giving that back in the same survey, without `thinning`, gives the same fixes and maps.
 
+### Following the robot's track
+With `top_speed`, the fixes sort out each other's mirror images and echoes. The **reach** between two times is `top_speed` times their difference, plus twice the tolerance. A **track** takes at most one position from each fix, in order, and may skip any. Each is within reach of the one before it on the map, and so is the first of any launch. The **best** tracks are all those that take the most positions.
+
+A position that no best track takes is **ruled out**. It's still listed, but neither marks nor widens a map. A fix is `settled` if every best track takes the same position from it, `lost` if none takes any, and `open` otherwise. A lost fix between two settled ones gets an **estimate**, on the straight line between them. If those two are right, the robot was `within` the given distance of it.
+
+[examples/track/lost.json](examples/track/lost.json) has `"top_speed": 2`. With `--map-margin 0`, it gives [a report](examples/track/lost.txt) with these lines:
+
+    Fix 2, at depth 50 m: 1 position
+      position 1: east 340.00, north 40.00 (ruled out)
+      track: lost, estimated at east 104.80, north 102.00, within 15.20 m
+
+    Pings: 7 used, 3 inconsistent, 0 no direct path
+    Track: 2 settled, 0 open, 3 lost
+
+With `--json`, each position ends with `ruled_out`, and each fix with its `time`, its `track` and any `estimate`. [examples/track](examples/track) also has an echo, a launch and a tie.
+
+The track has limits:
+- **`top_speed` is over the ground,** so it includes the current.
+- **Set too low, it rules out true positions.** Many lost fixes are the sign.
+- **A wrong position within reach can be settled,** and a weakly fixed true one ruled out, as near a line of beacons, where a small error in range moves a position a long way.
+- With only two beacons, a track ties with its mirror image, unless a launch tells them apart.
+
 ## The report
 - **A corrected range** is the straight line from the beacon to the robot. A ping has several if several paths take its time.
 - **The positions** are the places that the most beacons agree on, and at least two. All that tie are reported, unless they're within the tolerance of each other. So two beacons, or several in a line, give a position and its mirror image.
-- **A ping** has no direct path if none takes its time. Otherwise it's used if it agrees with every position of its fix, and inconsistent if it doesn't. Three beacons that only agree in pairs are all inconsistent, since nothing says which is wrong.
+- **A ping** has no direct path if none takes its time. Otherwise it's used if it agrees with every position of its fix, and inconsistent if it doesn't. Three beacons that only agree in pairs are all inconsistent, since nothing says which is wrong. With a track, it only has to agree with the positions that aren't ruled out, and it's inconsistent if they all are.
 - **A disagreement** says how far a ping misses a position, or if there's no position, how far apart two pings' rings stay.
 - **The map** shows how many beacons have a direct path to each place, and the distances at which each has none. It's drawn at the robot's median depth, or at each `--map-depth`.
 
@@ -61,11 +85,13 @@ With `--json`, the report begins with the kept `profile`. Giving that back in th
 - Every fix is listed, and each of its pings exactly once, in order, with one status.
 - A ping is marked as lacking a direct path exactly when no path is listed for it. That the search misses no path is only tested.
 - Each misfit is the nearest of the ping's listed ranges, less the straight line from its beacon to the position.
-- In a fix that has positions, a ping with a path is used exactly when its misfit at every position is within the tolerance. There's a disagreement, with that misfit, exactly where one isn't. The pings that it's set against are only tested.
+- In a fix that has positions, a ping with a path is used exactly when some position isn't ruled out, and its misfit at every such position is within the tolerance. There's a disagreement, with the misfit, exactly where one is past the tolerance, even at a ruled-out position. The pings that it's set against are only tested.
 - In a fix with no position, a ping is inconsistent exactly when its ring can't meet another's, at the survey's tolerance. Working out the gap between two rings is only tested.
 - The positions come from all the listed ranges, at the survey's tolerance. They're separate from each other, two separate beacons agree on each, and they tie in votes. The edges of what each ping allows are cut into pieces where they cross. No piece that was found has more votes, and there's a position if any has two.
 - Merging nearby fits invents no position, and only drops one for another within the tolerance of it. Finding the pieces, the regions and the fits is only tested, as is the exact count of votes. So it's only tested that every separate position is found.
 - Each cell of the map counts the beacons whose listed shadows don't cover its center. Where the shadows lie is only tested.
+
+**Proved,** of the track. It never guesses: no best track takes a position that's ruled out, or any from a lost fix, and they all take the same one from a settled fix. It changes no position, path or disagreement, or their order. Without `top_speed`, no fix or position has any of the track's fields. The claims use the program's own formula for being within reach, which is only tested. It's also only tested that the track rules out and settles all that it could, that the estimates are right, and that the maps leave out what's ruled out.
 
 **Proved,** of thinning. It keeps the speeds at the surface and the seabed, and changes no speed or depth that it keeps. Each speed that it drops is within `thinning`, plus 1e-10 m/s for rounding, of the line between its kept neighbours. It's only tested that it keeps the right speeds and no more, that the depths between samples are as close, and that the survey uses the result.
 
@@ -76,12 +102,12 @@ With `--json`, the report begins with the kept `profile`. Giving that back in th
 
 **Checked on every search:** each path stays between the surface and the seabed, to the millimetre, and takes its ping's time, to 2 microseconds. If one didn't, the program would stop. It's proved that no listed path escapes these checks, with one exception: a ping that's early by no more than the tolerance is given the vertical path alone, which is checked to be vertical and in the water. Its range is proved to be shortened to the ping's time. The checks read the depths and the time that tracing gave, and don't trace the path again.
 
-**Tested:** the paths are compared with textbook formulas, and in generated water with a step-by-step integration of the ray equations, both ways: each path that's found arrives, and each ray that arrives is found. The shadows are compared with the paths. Positions are tried on generated beacons and noise, and against two models that look for a region with no position: at every half metre of a small map, and along the slivers near a line of beacons. Votes are compared with every choice of beacons. test/large.py follows a dive of 3000 fixes with late and lost pings, and test/crowded.py tries a fix with 200 pings and one with hundreds of paths. Thinning is compared with a model in exact arithmetic, and test/noisy.py follows a dive through eight noisy profiles, and gives each thinned one back. Reading the survey, laying out the map and the printing are only tested.
+**Tested:** the paths are compared with textbook formulas, and in generated water with a step-by-step integration of the ray equations, both ways: each path that's found arrives, and each ray that arrives is found. The shadows are compared with the paths. Positions are tried on generated beacons and noise, and against two models that look for a region with no position: at every half metre of a small map, and along the slivers near a line of beacons. Votes are compared with every choice of beacons. test/large.py follows a dive of 3000 fixes with late and lost pings, and test/crowded.py tries a fix with 200 pings and one with hundreds of paths. Thinning is compared with a model in exact arithmetic, and test/noisy.py follows a dive through eight noisy profiles, and gives each thinned one back. The track is compared with a model that lists every track, and test/day.py follows 40,000 fixes with echoes and missed pings. Reading the survey, laying out the map and the printing are only tested.
 
 The C code runs in the program's own process. Nothing is proved about it, and the proofs assume that it leaves the program's memory alone. They cover the runs that finish: it isn't proved that the program never stops early, or that a search ends.
 
 ## Speed
-The long dive's 18,000 pings take under half a second. These take far longer:
+The long dive's 18,000 pings take under half a second. A day's 40,000 fixes among three beacons took 3 to 4 s and 100 MB with a track, or up to 7 s if `top_speed` was far too low, and 400,000 took 40 s and 1 GB. The slowest day that was tried, a straight run at exactly `top_speed`, took 10 s. These take far longer:
 - **Many paths,** as in a sound channel. In one, a profile of 1000 noisy samples took 0.3 s a ping. On its axis, a fix among beacons 30 km apart took 2 s. At 100 km it took a minute and up to 370 MB, and two beacons gave 43,000 positions.
 - **Many pings in one fix.** Time grows with the cube of their number: 200 took 1.2 s, and 400 took 8 s.
 - **Dozens of beacons that are each within the tolerance of the next.** Counting their votes grows exponentially: a grid of 25 took 0.06 s a fix, and one of 49 took 16 s.
