@@ -1,7 +1,7 @@
 # Notes
 
 ## Open questions about the spec
-None.
+- Should `--csv` have just one row for each fix? Its ticket gives a row one place, but a fix can have several positions, and rules 4 and 11 say that all are reported, even if the track rules them out. So each gets a row, with `ruled_out` as its `track` where that's so, and by rule 5 only one of a fix's rows has its pings. Fewer rows would need the owner to exempt the table from rules 4 and 11.
 
 ## Rules that must always hold
 1. A direct path never passes through the surface or the seabed.
@@ -16,6 +16,8 @@ None.
 10. The track never guesses. A position is only ruled out if no best track takes it, and a fix is only settled if they all agree on it.
 11. With a track, every position that's reported without one is still reported, unchanged and in the same order.
 12. A survey without `top_speed` has no track, and its fixes' times change nothing in its report.
+13. With `--csv`, every fix is in the table, in the survey's order.
+14. The table never disagrees with the full report of the same survey, and the rules above hold of it too.
 
 ## Other rules that a user would notice
 - The seabed is flat. It lies at the deepest sound speed, unless the survey puts it higher. A sill between a beacon and the robot isn't seen.
@@ -48,3 +50,4 @@ None.
 - A map's cell is judged at its center, by the count of beacons alone and not by how well they're placed.
 - A shadow's edges are found to 5 cm, or to a hundred-thousandth of the map's diagonal if that's more. A narrower shadow is left out.
 - A survey with no fixes is only mapped at the depths that `--map-depth` gives.
+- In the table, a fix's pings are on its first row that isn't ruled out. A lost fix's own row comes before those of its ruled-out positions.
