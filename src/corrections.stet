@@ -155,7 +155,7 @@ fn FixReport.add_track(
 
 pub fn Position.point(self) -> Point { Point { east: @east, north: @north } }
 
-fn Position.is_left(self) -> Bool { @ruled_out != true }
+pub fn Position.is_left(self) -> Bool { @ruled_out != true }
 
 fn FixReport.points(self) -> List<Point> { @positions.map(position => position.point()) }
 
