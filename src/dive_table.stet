@@ -22,6 +22,8 @@ pub fn rows_of(fix: FixReport) -> List<Row> {
   rows
 }
 
+pub fn Row.is_ruled_out(self) -> Bool { @place is :position(position) and not position.is_left() }
+
 // These count from 1.
 pub fn Row.ping_numbers(self, status: Status) -> List<Int> {
   var numbers = List<Int>()

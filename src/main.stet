@@ -14,9 +14,13 @@ type Margin = F64 where 0.0 <= it <= 1e7, "must be from 0 to 10000000 metres"
 data Options {
   survey: cli.FileOrDash,  // a JSON file, or - for standard input
   json: Bool,              // print JSON, with every path's details
+  csv: Bool,               // print only the fixes, as a table for plotting
   map_depth: List<Depth>,  // map this depth, and not the robot's median depth
   map_margin: Margin?,     // how far the map reaches past the beacons and positions
 }
+  where not (csv and json), "--csv can't be used with --json",
+    not csv or map_depth.is_empty(), "--csv can't be used with --map-depth",
+    not csv or map_margin is none, "--csv can't be used with --map-margin"
 
 Options is cli.Cli {
   survey as "SURVEY"
@@ -39,6 +43,8 @@ fn run(options: Options) -> Text {
   site = survey.parse(io.reader_or_stdin(options.survey.path()).read_all())
   depths = map_depths(site, options.map_depth)
   fixes = corrections.correct_all(site)
+  if options.csv { return report.csv_table(fixes) }
+
   places = corrections.places(fixes)
   maps = depths.map(depth => coverage.map_at(site, depth, places, options.map_margin))
   profile = site.thinned.map(_ => site.sea.samples)

@@ -1,8 +1,10 @@
-// Writes the results as text for people, or as JSON for programs.
+// Writes the results as text for people, as JSON for programs, or as a table for plotting.
+import csv
 import json { Json }
 import unicode
 import ./corrections { Disagreement, FixReport, PingReport }
 import ./coverage { BeaconCoverage, CoverageMap, Grid }
+import ./dive_table { Row }
 import ./rings { Point }
 import ./survey { Thinned }
 import ./tracks { State }
@@ -171,6 +173,46 @@ fn shadows_text(beacon: BeaconCoverage, farthest: F64) -> Text {
   })
 
   "no direct path {stretches.join(", or ")}"
+}
+
+const csv_header = "fix,time,depth,east,north,track,within,used,inconsistent,no_direct_path\n"
+
+pub fn csv_table(fixes: [FixReport]) -> Text {
+  var text: Text = csv_header
+  for fix in fixes {
+    for row in dive_table.rows_of(fix) {
+      csv.add_exact_row(edit text, csv_cells(fix, row), ',', line_ending: :lf)
+    }
+  }
+
+  text
+}
+
+fn csv_cells(fix: FixReport, row: Row) -> List<Text> {
+  time = fix.time.map(seconds => json.encode(seconds)) else ""
+  (east, north, within) = match row.place {
+    :position(at) => (metres(at.east), metres(at.north), "")
+    :estimate(at) => (metres(at.east), metres(at.north), metres(at.within))
+    :nowhere => ("", "", "")
+  }
+
+  track = if row.is_ruled_out() { "ruled_out" } else { fix.track?.name else "" }
+  [
+    fix.name,
+    time,
+    json.encode(fix.depth),
+    east,
+    north,
+    track,
+    within,
+    pings_cell(row, :used),
+    pings_cell(row, :inconsistent),
+    pings_cell(row, :no_direct_path),
+  ]
+}
+
+fn pings_cell(row: Row, status: corrections.Status) -> Text {
+  row.ping_numbers(status).map(number => "{number}").join(" ")
 }
 
 // Rounding first keeps a tiny negative number from printing as -0.00.

@@ -77,3 +77,22 @@ test "both forms print each ping once with its status, and every position" (
   [used, bad, lost] = Status.all.map(kind => heard.count(item => item.1 == kind)) else panic("3")
   expect lines.last() == "Pings: {used} used, {bad} inconsistent, {lost} no direct path"
 }
+
+test "any name can be read back from the table" (name: survey.Name) {
+  rows = csv.rows(csv_table([FixReport { ..fix_with([]), name }]), ',')
+  expect rows[1..] == [[name, "", "6", "", "", "", "", "", "", ""]]
+}
+
+test "the table leaves a name alone if it has no comma or double quote" {
+  name = each(" a ", "a;b", "it's", "-1", "=1+1", "#1")
+  expect csv_table([FixReport { ..fix_with([]), name }]) == "{csv_header}{name},,6,,,,,,,\n"
+}
+
+test "the table writes times and depths as JSON does, and places as the text does" {
+  (number, written) = each((-0.0, "-0.0"), (1e-7, "1e-7"), (12.34567, "12.34567"))
+  position = Position { east: -0.001, north: 6999999.996, misfits: [] }
+  fix = FixReport { ..fix_with([], [position]), time: number, depth: number, track: :open }
+  expect csv_table([fix]) == "{csv_header}one,{written},{written},0.00,7000000.00,open,,,,\n"
+  full = Report { fixes: [fix], maps: [] }.as_json()
+  expect full.contains("\"depth\":{written},") and full.contains("\"time\":{written},")
+}
