@@ -26,16 +26,46 @@ for number in range(FIXES):
     truths.append(place)
 
 
-def run(**settings):
+def printed(option, **settings):
     survey = {
         "profile": [{"depth": 0, "speed": 1500}, {"depth": 100, "speed": 1500}],
         "beacons": [{"name": f"b{i}", "east": x, "north": y, "depth": 90} for i, (x, y) in enumerate(BEACONS)],
         "fixes": fixes,
         **settings,
     }
-    command = [os.environ["PROGRAM"], "--json", "-"]
+    command = [os.environ["PROGRAM"], option, "-"]
     output = subprocess.run(command, input=json.dumps(survey).encode(), stdout=subprocess.PIPE, check=True)
-    return json.loads(output.stdout)["fixes"]
+    return output.stdout.decode()
+
+
+def run(**settings):
+    return json.loads(printed("--json", **settings))["fixes"]
+
+
+def lines_for(report):
+    """Returns the table's lines for a fix in the JSON report."""
+    places = report["positions"]
+    if all(at.get("ruled_out") for at in places):
+        places = [report.get("estimate", {})] + places
+    with_pings = next(at for at in places if not at.get("ruled_out"))
+    for at in places:
+        east, north, within = (
+            f"{at[key]:.2f}".replace("-0.00", "0.00") if key in at else "" for key in ("east", "north", "within")
+        )
+        track = "ruled_out" if at.get("ruled_out") else report.get("track", "")
+        cells = [report["name"], report.get("time", ""), report["depth"], east, north, track, within]
+        pings = report["pings"] if at is with_pings else []
+        for status in "used", "inconsistent", "no_direct_path":
+            cells.append(" ".join(str(i) for i, ping in enumerate(pings, 1) if ping["status"] == status))
+        yield ",".join(map(str, cells)) + "\n"
+
+
+def check_table(reports, **settings):
+    lines = printed("--csv", **settings).splitlines(keepends=True)[1:]
+    expected = [line for report in reports for line in lines_for(report)]
+    for line, wanted in zip(lines, expected):
+        assert line == wanted, (line, wanted)
+    assert len(lines) == len(expected) > FIXES
 
 
 def error(place, truth):
@@ -47,8 +77,10 @@ def unchanged_part(report):
     return positions, [{**ping, "status": None} for ping in report["pings"]], report["disagreements"]
 
 
-alone = [unchanged_part(report) for report in run()]
+reports = run()
+alone = [unchanged_part(report) for report in reports]
 seconds_alone = os.times().children_user
+check_table(reports)
 
 
 def follow(**settings):
@@ -64,6 +96,7 @@ def count(reports, state):
 
 
 reports = follow(top_speed=1.5)
+check_table(reports, top_speed=1.5)
 assert count(reports, "open") < FIXES / 1000
 settled = [number for number, report in enumerate(reports) if report["track"] == "settled"]
 for number, (report, truth) in enumerate(zip(reports, truths)):
