@@ -10,6 +10,7 @@ It needs a C compiler and glibc.
     stet build
     tmp/main examples/fjord.json
     tmp/main --json --map-depth 2 --map-depth 60 --map-margin 3000 examples/fjord.json
+    tmp/main --csv examples/track/lost.json > dive.csv
 
 The first prints [examples/fjord.txt](examples/fjord.txt), which ends with a map, and begins:
 
@@ -78,6 +79,24 @@ The track has limits:
 
 `--json` adds every ping's misfit at every position, and each path's extent on the map (`across`), curved `length`, launch angle below the horizontal (`degrees`), `turns`, and `shallowest` and `deepest` points. It counts pings and positions from 0.
 
+### A table for plotting
+`--csv` prints the fixes in the survey's order, with no totals, profile or map. It can't be used with `--json`, `--map-depth` or `--map-margin`. For [examples/track/lost.json](examples/track/lost.json), it prints:
+
+    fix,time,depth,east,north,track,within,used,inconsistent,no_direct_path
+    1,100,50,100.00,100.00,settled,,1 2 3,,
+    2,104,50,104.80,102.00,lost,15.20,,1 2 3,
+    2,104,50,340.00,40.00,ruled_out,,,,
+    3,112.5,50,115.00,106.25,lost,26.75,1,,
+    4,120,50,124.00,110.00,settled,,1 2 3,,
+    5,130,50,,,lost,,,,
+
+- **Each position has a row,** in the full report's order, so a fix can have several. A fix with no position, or only ruled-out ones, has a row of its own first. That has its estimate and `within`, or no place if there's no estimate.
+- **`track`** is `ruled_out` for such a position, and otherwise the fix's `settled`, `open` or `lost`. Without `top_speed`, it and `time` are empty.
+- **To plot the track, leave out the `ruled_out` rows,** which can be most of the table. The rest still have every fix and every ping, with one row for each settled or lost fix.
+- **The last three columns** have the numbers of the fix's pings with each status, counting from 1. They're only on one of its rows, so that no ping is counted twice.
+
+Names aren't altered, so a spreadsheet may take one such as `=1+1` for a formula, or `10:00` for a time. Import the `fix` column as text.
+
 [NOTES.md](NOTES.md) has the open questions and the finer rules.
 
 ## What's proved, checked and tested
@@ -93,6 +112,8 @@ The track has limits:
 
 **Proved,** of the track. It never guesses: no best track takes a position that's ruled out, or any from a lost fix, and they all take the same one from a settled fix. It changes no position, path or disagreement, or their order. Without `top_speed`, no fix or position has any of the track's fields. The claims use the program's own formula for being within reach, which is only tested. It's also only tested that the track rules out and settles all that it could, that the estimates are right, and that the maps leave out what's ruled out.
 
+**Proved,** of a fix's rows in the table, before they're printed. They have all of its positions, unchanged and in order. There's one more row exactly if it has no position that isn't ruled out, and that has its estimate, if any. Its pings are all on one row, which isn't ruled out, and each is numbered once, in order, under its own status. Putting the fixes' rows together in order and writing their cells are only tested.
+
 **Proved,** of thinning. It keeps the speeds at the surface and the seabed, and changes no speed or depth that it keeps. Each speed that it drops is within `thinning`, plus 1e-10 m/s for rounding, of the line between its kept neighbours. It's only tested that it keeps the right speeds and no more, that the depths between samples are as close, and that the survey uses the result.
 
 **Proved,** of single steps of the search. How they're put together, cutting the water at the two depths, and tracing the rays are only tested.
@@ -102,7 +123,7 @@ The track has limits:
 
 **Checked on every search:** each path stays between the surface and the seabed, to the millimetre, and takes its ping's time, to 2 microseconds. If one didn't, the program would stop. It's proved that no listed path escapes these checks, with one exception: a ping that's early by no more than the tolerance is given the vertical path alone, which is checked to be vertical and in the water. Its range is proved to be shortened to the ping's time. The checks read the depths and the time that tracing gave, and don't trace the path again.
 
-**Tested:** the paths are compared with textbook formulas, and in generated water with a step-by-step integration of the ray equations, both ways: each path that's found arrives, and each ray that arrives is found. The shadows are compared with the paths. Positions are tried on generated beacons and noise, and against two models that look for a region with no position: at every half metre of a small map, and along the slivers near a line of beacons. Votes are compared with every choice of beacons. test/large.py follows a dive of 3000 fixes with late and lost pings, and test/crowded.py tries a fix with 200 pings and one with hundreds of paths. Thinning is compared with a model in exact arithmetic, and test/noisy.py follows a dive through eight noisy profiles, and gives each thinned one back. The track is compared with a model that lists every track, and test/day.py follows 40,000 fixes with echoes and missed pings. Reading the survey, laying out the map and the printing are only tested.
+**Tested:** the paths are compared with textbook formulas, and in generated water with a step-by-step integration of the ray equations, both ways: each path that's found arrives, and each ray that arrives is found. The shadows are compared with the paths. Positions are tried on generated beacons and noise, and against two models that look for a region with no position: at every half metre of a small map, and along the slivers near a line of beacons. Votes are compared with every choice of beacons. test/large.py follows a dive of 3000 fixes with late and lost pings, and test/crowded.py tries a fix with 200 pings and one with hundreds of paths. Thinning is compared with a model in exact arithmetic, and test/noisy.py follows a dive through eight noisy profiles, and gives each thinned one back. The track is compared with a model that lists every track, and test/day.py follows 40,000 fixes with echoes and missed pings, and compares their table with the JSON report. Reading the survey, laying out the map and the printing are only tested.
 
 The C code runs in the program's own process. Nothing is proved about it, and the proofs assume that it leaves the program's memory alone. They cover the runs that finish: it isn't proved that the program never stops early, or that a search ends.
 

@@ -14,7 +14,7 @@ type Margin = F64 where 0.0 <= it <= 1e7, "must be from 0 to 10000000 metres"
 data Options {
   survey: cli.FileOrDash,  // a JSON file, or - for standard input
   json: Bool,              // print JSON, with every path's details
-  csv: Bool,               // print only the fixes, as a table for plotting
+  csv: Bool,               // print a table for plotting, with every position, even if ruled out
   map_depth: List<Depth>,  // map this depth, and not the robot's median depth
   map_margin: Margin?,     // how far the map reaches past the beacons and positions
 }
