@@ -103,12 +103,15 @@ Names aren't altered, so a spreadsheet may take one such as `=1+1` for a formula
 **Proved,** of the results before they're printed. [src/promises.stet](src/promises.stet) has most of these rules in full.
 - Every fix is listed, and each of its pings exactly once, in order, with one status.
 - A ping is marked as lacking a direct path exactly when no path is listed for it. That the search misses no path is only tested.
-- Each misfit is the nearest of the ping's listed ranges, less the straight line from its beacon to the position.
-- In a fix that has positions, a ping with a path is used exactly when some position isn't ruled out, and its misfit at every such position is within the tolerance. There's a disagreement, with the misfit, exactly where one is past the tolerance, even at a ruled-out position. The pings that it's set against are only tested.
-- In a fix with no position, a ping is inconsistent exactly when its ring can't meet another's, at the survey's tolerance. Working out the gap between two rings is only tested.
-- The positions come from all the listed ranges, at the survey's tolerance. They're separate from each other, two separate beacons agree on each, and they tie in votes. The edges of what each ping allows are cut into pieces where they cross. No piece that was found has more votes, and there's a position if any has two.
-- Merging nearby fits invents no position, and only drops one for another within the tolerance of it. Finding the pieces, the regions and the fits is only tested, as is the exact count of votes. So it's only tested that every separate position is found.
+- A ping's misfit at a position is its nearest listed range, less the straight line from its beacon to that position.
+- In a fix that has positions, a ping with a path is used exactly when some position isn't ruled out, and its misfit at every such position is within the tolerance.
+- A disagreement gives each misfit that's past the tolerance, even at a ruled-out position, and no other. Which pings it names as agreeing on that position is only tested.
+- In a fix with no position, a ping is inconsistent exactly when the ring that its range draws on the map can't meet another ping's, at the survey's tolerance. Working out whether two rings meet is only tested.
+- A fix's positions are sought from all of its listed ranges. They're more than the tolerance apart, and each agrees with at least two beacons that are also that far apart.
+- The positions tie in how many beacons agree on them, and a best fit that was found is only dropped for another within the tolerance of it. Counting the beacons is only tested.
 - Each cell of the map counts the beacons whose listed shadows don't cover its center. Where the shadows lie is only tested.
+
+**It isn't proved that the search finds every position,** or the place that the most beacons agree on. So the rule that two separate positions are both reported is only tested, and [REVIEWS.md](REVIEWS.md) has a case that breaks it: near a line of beacons, a mirror image can be reported without the true position.
 
 **Proved,** of the track. It never guesses: no best track takes a position that's ruled out, or any from a lost fix, and they all take the same one from a settled fix. It changes no position, path or disagreement, or their order. Without `top_speed`, no fix or position has any of the track's fields. The claims use the program's own formula for being within reach, which is only tested. It's also only tested that the track rules out and settles all that it could, that the estimates are right, and that the maps leave out what's ruled out.
 
@@ -116,10 +119,10 @@ Names aren't altered, so a spreadsheet may take one such as `=1+1` for a formula
 
 **Proved,** of thinning. It keeps the speeds at the surface and the seabed, and changes no speed or depth that it keeps. Each speed that it drops is within `thinning`, plus 1e-10 m/s for rounding, of the line between its kept neighbours. It's only tested that it keeps the right speeds and no more, that the depths between samples are as close, and that the survey uses the result.
 
-**Proved,** of single steps of the search. How they're put together, cutting the water at the two depths, and tracing the rays are only tested.
-- The rays come in bands with no gaps between them, from the flattest ray that joins the two depths to a last band with no limit. A band offers a turn above or below exactly where the water on that side is fast enough to turn all of its rays, and swings exactly where both sides are.
+**Proved,** of single steps of the search for paths and shadows. Putting the steps together, picking out the water above, between and below the two depths, and tracing the rays are only tested.
+- The rays to be searched cover every angle, from the flattest ray that joins the beacon's depth to the robot's. A ray may turn back above or below them exactly where the water on that side is fast enough to turn it, and swing up and down exactly where both sides are.
 - Merging paths invents none, and only drops one for another within 1 cm of its range. A ping is searched for with its own depths and time, and gets every path that the search returns.
-- A beacon's shadows are in order and don't overlap. Lighting a stretch takes all of it out of them, and nothing else.
+- A beacon's shadows are in order and don't overlap. Marking a stretch of distances as reached takes all of it out of them, and nothing else.
 
 **Checked on every search:** each path stays between the surface and the seabed, to the millimetre, and takes its ping's time, to 2 microseconds. If one didn't, the program would stop. It's proved that no listed path escapes these checks, with one exception: a ping that's early by no more than the tolerance is given the vertical path alone, which is checked to be vertical and in the water. Its range is proved to be shortened to the ping's time. The checks read the depths and the time that tracing gave, and don't trace the path again.
 
