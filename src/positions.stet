@@ -1,5 +1,6 @@
 // Finds every position that the most beacons agree on.
 import ./edges { Edge, Piece }
+import ./fits
 import ./regions { Regions }
 import ./rings { Point, Ring }
 
@@ -152,38 +153,38 @@ fn best_fits(all: [Ring], tolerance: F64) -> List<Point> {
   }
 
   // A region may have several best fits, such as a position and a mirror image that's close by.
-  var fits = List<Place>()
+  var fitted = List<Place>()
   for start in on_edges.map(place => place.point) + all_crossings(all, tolerance) {
-    invariant every place in fits { support(all, place.point, tolerance) == best.votes }
+    invariant every place in fitted { support(all, place.point, tolerance) == best.votes }
 
     if map.of_point(start) is none { continue }
     agreed = all.filter(ring => agrees(ring, start, tolerance))
-    point = rings.fit(agreed, start, tolerance) else continue
+    point = fits.fit(agreed, start, tolerance) else continue
     if map.of_point(point) is some(region) and support(all, point, tolerance) == best.votes {
-      fits.push(Place { point, region })
+      fitted.push(Place { point, region })
     }
   }
 
   spares = on_edges.sorted_by(place => roughness(all, place.point, tolerance))
-  with_spares(fits, spares).map(place => place.point)
+  with_spares(fitted, spares).map(place => place.point)
 }
 
 // Every fit may be drawn away from a region, to a better one. It then gets its first spare.
-fn with_spares(fits: [Place], spares: [Place]) -> List<Place> {
+fn with_spares(fitted: [Place], spares: [Place]) -> List<Place> {
   claim if spares.size > 0 { result.size > 0 }
   claim every spare in spares {
     any place in result { place.region == spare.region }
   }
 
-  claim every fit in fits {
+  claim every fit in fitted {
     any place in result { identical(place, fit) }
   }
 
   claim every place in result {
-    (any fit in fits { identical(place, fit) }) or any spare in spares { identical(place, spare) }
+    (any fit in fitted { identical(place, fit) }) or any spare in spares { identical(place, spare) }
   }
 
-  var places = copy fits, taken = Set.of(fits.map(fit => fit.region))
+  var places = copy fitted, taken = Set.of(fitted.map(fit => fit.region))
   for spare in spares {
     invariant every region in taken {
       any place in places { place.region == region }

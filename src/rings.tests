@@ -30,24 +30,3 @@ test "two rings cross on both sides of their baseline" {
   expect crossings(ring(0.0, 0.0, [29.1]), ring(60.0, 0.0, [29.1]), 1.0).size == 2
   expect crossings(ring(0.0, 0.0, [28.9]), ring(60.0, 0.0, [28.9]), 1.0).is_empty()
 }
-
-test "a fit stays on the side where it started" {
-  pair = [ring(0.0, 0.0, [50.0]), ring(60.0, 0.0, [50.0])]
-  side = each(1.0, -1.0)
-  point = fit(pair, Point { east: each(-20.0, 30.0), north: side }, 1.0) else panic("they cross")
-  expect point.distance(Point { east: 30.0, north: 40.0 * side }) < 1e-4
-}
-
-test "a fit finds a point within the tolerance where least squares doesn't" {
-  // Least squares would be 1.35 m from the last ring.
-  near = ring(0.0, 0.0, [49.1])
-  point = fit([near, near, near, ring(100.0, 0.0, [49.1])], Point { east: 40.0, north: 5.0 }, 1.0)
-    else panic("the middle is 0.9 m from each")
-  expect point.east.is_near(50.0, 0.1)
-  expect fit([ring(0.0, 0.0, [48.9]), ring(100.0, 0.0, [48.9])], point, 1.0) is none
-}
-
-test "a fit can start on a beacon" {
-  pair = [ring(0.0, 0.0, [0.5]), ring(60.0, 0.0, [60.0])]
-  expect fit(pair, Point { east: 0.0, north: 0.0 }, 1.0) is not none
-}
