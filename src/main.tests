@@ -393,3 +393,87 @@ test "--csv is in the help, and changes no other failure" with scenarios {
     expect run_command("--csv {file}", input: "[]") == run_command(file, input: "[]")
   })
 }
+
+// A beacon's east, north and depth.
+type Station = (F64, F64, F64)
+
+// The beacons are named from A on.
+fn survey_of(
+  beacons: [Station],
+  fixes: [Text],
+  settings: Str = "",
+  profile: [(F64, F64)] = [(0.0, 1500.0), (100.0, 1500.0)],
+) -> Text {
+  listed = List.filled_by(beacons.size, i => {
+    (east, north, depth) = beacons[i]
+    """
+      \{"name": "{"ABCD"[i..i + 1]}", "east": {east}, "north": {north}, "depth": {depth}}
+      """
+  })
+
+  """
+    \{"profile": {profile_json(profile)}, {settings}
+     "beacons": [{listed.join(",")}], "fixes": [{fixes.join(",")}]}
+    """
+}
+
+// One ping from each beacon, in their order.
+fn in_turn(times: [F64]) -> List<(Str, F64)> {
+  List.filled_by(times.size, i => ("ABCD"[i..i + 1], times[i]))
+}
+
+const nearly_in_line: List<Station> = [
+  (0.0, -0.39, 90.0),
+  (152.0, -0.15, 90.0),
+  (452.0, -0.46, 100.0),
+  (725.0, 0.7, 90.0),
+]
+
+test "both best fits are given near a line of beacons, and a launch settles which" with scenarios {
+  with_tool(() => {
+    heard = in_turn([0.863408, 0.762926, 0.562444, 0.38109])
+    fix = fix_json("f", 1.0, 50.0, heard)
+    expect_table(survey_of(nearly_in_line, [fix]), [
+      "f,,50,1294.66,-20.46,,,1 2 3 4,,",
+      "f,,50,1294.74,16.80,,,,,",
+    ])
+
+    launch = `"top_speed": 2, "launch": {"time": 0, "east": 1295, "north": 17},`
+    expect_table(survey_of(nearly_in_line, [fix], launch), [
+      "f,1,50,1294.66,-20.46,ruled_out,,,,",
+      "f,1,50,1294.74,16.80,settled,,1 2 3 4,,",
+    ])
+
+    northward = nearly_in_line.map(((east, north, depth)) => (north, east, depth))
+    others = [
+      fix_json("back", none, 50.0, heard.reversed()),
+      fix_json("twice", none, 50.0, heard + heard),
+    ]
+    expect_table(survey_of(northward, [fix] + others), [
+      "f,,50,-20.46,1294.66,,,1 2 3 4,,",
+      "f,,50,16.80,1294.74,,,,,",
+      "back,,50,-20.46,1294.66,,,1 2 3 4,,",
+      "back,,50,16.80,1294.74,,,,,",
+      "twice,,50,-20.46,1294.66,,,1 2 3 4 5 6 7 8,,",
+      "twice,,50,16.80,1294.74,,,,,",
+    ])
+  })
+}
+
+test "two best fits in one region are both given, with the closer first" with scenarios {
+  with_tool(() => {
+    four = [(-25.0, -0.1, 90.0), (105.0, -0.1, 90.0), (217.0, 0.0, 100.0), (327.0, 0.0, 100.0)]
+    by_four = fix_json("f", none, 50.0, in_turn([0.344869, 0.259312, 0.185187, 0.11452]))
+    expect_table(survey_of(four, [by_four]), [
+      "f,,50,490.95,7.87,,,1 2 3 4,,",
+      "f,,50,490.97,-7.09,,,,,",
+    ])
+
+    three = [(0.0, 0.96, 100.0), (343.0, 0.03, 90.0), (549.0, 0.73, 90.0)]
+    by_three = fix_json("f", none, 50.0, in_turn([0.514998, 0.285977, 0.150291]))
+    expect_table(survey_of(three, [by_three]), [
+      "f,,50,770.45,-10.39,,,1 2 3,,",
+      "f,,50,770.55,6.92,,,,,",
+    ])
+  })
+}
