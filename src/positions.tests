@@ -1,4 +1,5 @@
 import random { Rng }
+import ./valleys { by_a_line, fits_among, rows_of }
 
 fn at(east: F64, north: F64) -> Point { Point { east, north } }
 
@@ -419,5 +420,43 @@ test "no position leaves out a ping that it could gain without losing any on the
         }
       }
     }
+  }
+}
+
+// Expects a position at each least-squares fit of the chosen ranges that every ping agrees with,
+// unless another of a ping's ranges is as near there. The margins allow for the height of a row.
+fn expect_every_best_fit(found: [Point], all: [Ring], chosen: [Ring]) {
+  for fit in fits_among(rows_of(chosen)) {
+    near_ranges = List.filled_by(all.size, i => all[i].ranges.count(range => {
+      (range - all[i].distance(fit.floor)).abs() < chosen[i].misfit(fit.floor).abs() + 0.1
+    }))
+
+    if fit.worst < 0.95 and near_ranges.all(count => count == 1) {
+      expect found.any(point => point.distance(fit.floor) <= 1.25)
+    }
+  }
+}
+
+test "every best fit near a line of beacons has a position" (seed: u32) {
+  set_time_limit(120s)
+  var rng = random.new(seed)
+  for _ in 0..50 {
+    all = by_a_line(edit rng, 1.0)
+    expect_every_best_fit(locate(all, 1.0), all, all)
+  }
+}
+
+test "every best fit has a position, whichever of their close paths the pings took" (seed: u32) {
+  set_time_limit(120s)
+  var rng = random.new(seed)
+  all = by_a_line(edit rng, each(0.0, 20.0)).map(ring => {
+    Ring { ..ring, ranges: [ring.ranges[0], ring.ranges[0] + 2.0 * rng.float()] }
+  })
+
+  found = locate(all, 1.0)
+  for choice in 0..1 << all.size {
+    chosen =
+      List.filled_by(all.size, i => Ring { ..all[i], ranges: [all[i].ranges[(choice >> i) % 2]] })
+    expect_every_best_fit(found, all, chosen)
   }
 }

@@ -1,0 +1,61 @@
+// A slow, plain model of the fits by a line of beacons. The robot is at east 0, and the beacons are
+// well to its east or west, so the cost has one valley, which runs north and south. The model finds
+// its floor in every row of the map, and so has no start to miss a fit from.
+import random { Rng }
+import ./rings { Point, Ring }
+
+// Good pings from beacons that are at most `scatter` metres to either side of north 0.
+pub fn by_a_line(edit rng: Rng, scatter: F64) -> List<Ring> {
+  robot = Point { east: 0.0, north: 40.0 * rng.float() - 20.0 }
+  first = rng.between(-1, 3)
+  List.filled_by(rng.between(3, 4), i => {
+    east = 200.0 * F64(first + i) + 50.0 + 100.0 * rng.float()
+    center = Point { east, north: scatter * (2.0 * rng.float() - 1.0) }
+    drop = 25.0 * F64(rng.below(3))
+    Ring { center, drop, ranges: [center.distance(robot).hypot(drop) + 1.98 * rng.float() - 0.99] }
+  })
+}
+
+// The point of least cost in a row, and its worst misfit.
+pub data Row { floor: Point, cost: F64, worst: F64 }
+
+const row_height = 0.25
+
+// Returns the rows from north -100 to 100, for pings that have one range each.
+pub fn rows_of(all: [Ring]) -> List<Row> {
+  var rows = List<Row>(), east = 0.0
+  for row in -400..=400 {
+    north = row_height * F64(row)
+    var cost = 0.0, worst = 0.0, shift = 1.0
+    while shift.abs() > 1e-9 {
+      var pull = 0.0, stiffness = 0.0
+      (cost, worst) = (0.0, 0.0)
+      for ring in all {
+        (x, y) = (east - ring.center.east, north - ring.center.north)
+        distance = (x * x + y * y + ring.drop * ring.drop).sqrt()
+        misfit = ring.ranges[0] - distance
+        cost += misfit * misfit
+        worst = max(worst, misfit.abs())
+        pull += misfit * x / distance
+        stiffness += x * x / (distance * distance)
+      }
+
+      shift = pull / stiffness
+      east += shift
+    }
+
+    rows.push(Row { floor: Point { east, north }, cost, worst })
+  }
+
+  rows
+}
+
+// The least-squares fits are the rows that are lower than those on each side.
+pub fn fits_among(rows: [Row]) -> List<Row> {
+  var found = List<Row>()
+  for i in 1..rows.size - 1 {
+    if rows[i].cost < rows[i - 1].cost and rows[i].cost <= rows[i + 1].cost { found.push(rows[i]) }
+  }
+
+  found
+}
