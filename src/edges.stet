@@ -71,7 +71,11 @@ pub fn Edge.angle_of(self, point: Point) -> F64 {
   (point.north - @center.north).atan2(point.east - @center.east).floor_mod(tau)
 }
 
-pub fn Edge.distance(self, point: Point) -> F64 { (@center.distance(point) - @radius).abs() }
+// This is called for every edge at every start of a fit, and `hypot` takes several times as long.
+pub fn Edge.distance(self, point: Point) -> F64 {
+  (east, north) = (point.east - @center.east, point.north - @center.north)
+  ((east * east + north * north).sqrt() - @radius).abs()
+}
 
 fn Edge.point_at(self, angle: F64) -> Point {
   Point { east: @center.east + @radius * angle.cos(), north: @center.north + @radius * angle.sin() }

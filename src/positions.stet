@@ -152,21 +152,61 @@ fn best_fits(all: [Ring], tolerance: F64) -> List<Point> {
     if map.of_piece(at) is some(region) { on_edges.push(Place { point: piece.point, region }) }
   }
 
-  // A region may have several best fits, such as a position and a mirror image that's close by.
-  var fitted = List<Place>()
-  for start in on_edges.map(place => place.point) + all_crossings(all, tolerance) {
-    invariant every place in fitted { support(all, place.point, tolerance) == best.votes }
-
-    if map.of_point(start) is none { continue }
-    agreed = all.filter(ring => agrees(ring, start, tolerance))
-    point = fits.fit(agreed, start, tolerance) else continue
-    if map.of_point(point) is some(region) and support(all, point, tolerance) == best.votes {
-      fitted.push(Place { point, region })
-    }
-  }
-
+  fitted = fitted_places(all, map, on_edges, tolerance)
+    .filter(place => support(all, place.point, tolerance) == best.votes)
   spares = on_edges.sorted_by(place => roughness(all, place.point, tolerance))
   with_spares(fitted, spares).map(place => place.point)
+}
+
+// A region may have several best fits, such as a position and a mirror image that's close by. The
+// corners are only there for those that the other starts miss.
+fn fitted_places(all: [Ring], map: Regions, on_edges: [Place], tolerance: F64) -> List<Place> {
+  crossings = of_each_pair(all, tolerance, (a, b) => rings.crossings(a, b, tolerance))
+  corners = of_each_pair(all, tolerance, (a, b) => rings.corners(a, b, tolerance))
+  descents = with_new(
+    descents_from(on_edges.map(place => place.point) + crossings, map),
+    descents_from(corners, map),
+    descent => descent.ending(),
+  )
+
+  descents.filter_map(descent => {
+    point = try fits.fit(map.rings_at(descent.start.point), descent.fit, tolerance)
+    Place { point, region: try map.of_point(point) }
+  })
+}
+
+// `fit` is the least-squares fit that lies downhill from `start`, for the pings that agree there.
+type Descent { start: Place, fit: Point }
+
+// Starts that are in no region are left out.
+fn descents_from(starts: [Point], map: Regions) -> List<Descent> {
+  starts.filter_map(point => Descent {
+    start: Place { point, region: try map.of_point(point) },
+    fit: fits.least_squares(map.rings_at(point), point),
+  })
+}
+
+// Descents from one region to one fit have the same ending.
+type Ending = (Size, (Int, Int))
+
+fn Descent.ending(self) -> Ending { (@start.region, millimetres(@fit)) }
+
+fn millimetres(point: Point) -> (Int, Int) {
+  (
+    (1000.0 * point.east).round().to_int() else panic("a fit is within range of a beacon"),
+    (1000.0 * point.north).round().to_int() else panic("a fit is within range of a beacon"),
+  )
+}
+
+// Adds each of the others, unless one of the items has its key.
+fn with_new<T: Copy, K: Key + Copy>(items: [T], others: [T], key: fn(T) -> K) -> List<T> {
+  claim result.size >= items.size
+  claim every one in result {
+    (any item in items { identical(one, item) }) or any other in others { identical(one, other) }
+  }
+
+  known = Set.of(items.map(key))
+  items + others.filter(other => not known.has(key(other)))
 }
 
 // Every fit may be drawn away from a region, to a better one. It then gets its first spare.
@@ -198,13 +238,16 @@ fn with_spares(fitted: [Place], spares: [Place]) -> List<Place> {
   places
 }
 
-fn all_crossings(all: [Ring], tolerance: F64) -> List<Point> {
+// Gathers points from every two pings whose beacons are separate.
+fn of_each_pair(
+  all: [Ring],
+  tolerance: F64,
+  points_of: fn(Ring, Ring) -> List<Point>,
+) -> List<Point> {
   var found = List<Point>()
   for i, a in all {
     for b in all[..i] {
-      if are_separate(a.center, b.center, tolerance) {
-        found.append(rings.crossings(a, b, tolerance))
-      }
+      if are_separate(a.center, b.center, tolerance) { found.append(points_of(a, b)) }
     }
   }
 
@@ -255,8 +298,13 @@ fn most_apart(places: [Point], tolerance: F64) -> Int {
 
 // Orders the fits. One that leaves out a ping is worse, however closely it suits the others.
 fn roughness(all: [Ring], point: Point, tolerance: F64) -> (Int, F64) {
-  agreed = all.filter(ring => agrees(ring, point, tolerance))
-  (all.size - agreed.size, agreed.sum(ring => ring.misfit(point).powi(2)))
+  var left_out = 0, squares = 0.0
+  for ring in all {
+    misfit = ring.misfit(point)
+    if misfit.abs() <= tolerance { squares += misfit.powi(2) } else { left_out += 1 }
+  }
+
+  (left_out, squares)
 }
 
 // Keeps each point that's separate from all those kept before it.

@@ -83,6 +83,11 @@ fn pings_at(all: [Ring], point: Point, tolerance: F64) -> Int {
   all.count(ring => ring.misfit(point).abs() <= tolerance)
 }
 
+// Returns the rings that agree with a point.
+pub fn Regions.rings_at(self, point: Point) -> List<Ring> {
+  @all.filter(ring => ring.misfit(point).abs() <= @tolerance)
+}
+
 // Returns the region of one of the pieces, by its index.
 pub fn Regions.of_piece(self, at: Int) -> Size? { @borders[at].region }
 

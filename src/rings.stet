@@ -1,4 +1,5 @@
 // The geometry of corrected ranges. At the robot's known depth, a range is a ring around a beacon.
+import arrays
 
 // A place on the map, in metres.
 pub data Point { east: F64, north: F64 }
@@ -13,10 +14,12 @@ pub fn Point.distance(self, other: Point) -> F64 {
 }
 
 // The straight line from the beacon to a robot at this point.
-pub fn Ring.distance(self, point: Point) -> F64 {
-  east = point.east - @center.east
-  north = point.north - @center.north
-  (east * east + north * north + @drop * @drop).sqrt()
+pub fn Ring.distance(self, point: Point) -> F64 { slant(@center, @drop, point) }
+
+fn slant(center: Point, drop: F64, point: Point) -> F64 {
+  east = point.east - center.east
+  north = point.north - center.north
+  (east * east + north * north + drop * drop).sqrt()
 }
 
 // How much longer the ping's nearest range is than the distance to this point. It's measured along
@@ -46,9 +49,15 @@ fn Ring.range_nearest(self, distance: F64) -> F64 {
 }
 
 // One of a ping's ranges.
-type Circle { center: Point, drop: F64, range: F64 }
+pub data Circle { center: Point, drop: F64, range: F64 }
 
 fn Ring.circle(self, range: F64) -> Circle { Circle { center: @center, drop: @drop, range } }
+
+pub fn Ring.circle_nearest(self, point: Point) -> Circle {
+  @circle(@range_nearest(@distance(point)))
+}
+
+pub fn Circle.distance(self, point: Point) -> F64 { slant(@center, @drop, point) }
 
 // The radius on the map, if the range were `more` metres longer. A range that's no longer than the
 // drop puts the robot straight above or below the beacon.
@@ -113,6 +122,44 @@ pub fn crossings(a: Ring, b: Ring, tolerance: F64) -> List<Point> {
   found
 }
 
+// A range's strip of the map is where it's the ping's nearest, and is within the tolerance. This
+// returns two radii for each, far enough inside it that rounding can't take a point out.
+fn Ring.strips(self, tolerance: F64) -> List<[F64; 2]> {
+  List.filled_by(@ranges.size, i => arrays.map([-1, 1], side => {
+    halfway = @ranges.get(i + side).map(other => (other - @ranges[i]).abs() / 2.0) else tolerance
+    @circle(@ranges[i]).radius(F64(side) * (min(halfway, tolerance) - 1e-5))
+  }))
+}
+
+// Returns the corners of the patches where two pings' strips overlap, as more starting points. A
+// long patch can hold two fits, and each lies downhill from the corners at its own end.
+pub fn corners(a: Ring, b: Ring, tolerance: F64) -> List<Point> {
+  require a.center != b.center
+
+  // Most patches are short and all but straight, and can be left to their crossings. But where a
+  // ping has several ranges, a crossing may be outside the strip that its fit is in.
+  short = if a.ranges.size == 1 and b.ranges.size == 1 { 10.0 * tolerance } else { tolerance }
+  baseline = Baseline.between(a.center, b.center)
+  others = b.strips(tolerance)
+  var found = List<Point>()
+  for strip in a.strips(tolerance) {
+    for other in others {
+      patch = baseline.corners(strip, other)
+      if is_closed_within(patch, min(short, min(strip[0], other[0]) / 10.0)) { continue }
+      for (along, aside) in patch {
+        found.extend([baseline.point(along, aside), baseline.point(along, -aside)])
+      }
+    }
+  }
+
+  found
+}
+
+// A patch with fewer than four corners runs across the baseline, into its own mirror image.
+fn is_closed_within(patch: [(F64, F64)], metres: F64) -> Bool {
+  patch.size == 4 and patch.all(a => patch.all(b => (a.0 - b.0).abs() + (a.1 - b.1).abs() < metres))
+}
+
 // The line from one beacon to another. `east` and `north` make up one metre along it.
 type Baseline { from: Point, length: F64, east: F64, north: F64 }
 
@@ -136,4 +183,20 @@ fn Baseline.point(self, along: F64, aside: F64) -> Point {
 // How far along the line the circles with these radii around its two ends cross.
 fn Baseline.along(self, near: F64, far: F64) -> F64 {
   (near * near - far * far + @length * @length) / (2.0 * @length)
+}
+
+// How far along the line, and how far to either side, the edges of strips around its two ends
+// cross.
+fn Baseline.corners(self, near: [F64; 2], far: [F64; 2]) -> List<(F64, F64)> {
+  var found = List<(F64, F64)>()
+  for radius in near {
+    for other in far {
+      along = @along(radius, other)
+      if along.abs() <= radius {
+        found.push((along, (radius * radius - along * along).sqrt()))
+      }
+    }
+  }
+
+  found
 }
