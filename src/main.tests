@@ -477,3 +477,27 @@ test "two best fits in one region are both given, with the closer first" with sc
     ])
   })
 }
+
+const in_line: List<Station> = [(0.0, 0.0, 100.0), (300.0, 0.0, 100.0), (600.0, 0.0, 100.0)]
+
+// Returns each position's east and north. They're sorted, since mirror images may tie.
+fn places_of(beacons: [Station], depth: F64, times: [F64]) -> List<Text> {
+  input = survey_of(beacons, [fix_json("f", none, depth, in_turn(times))])
+  output = run_command("--csv -", input: input).stdout
+  output.lines()[1..].map(row => row.split(',').list()[3..5].join(" ")).sorted()
+}
+
+test "beacons exactly in line give a position's mirror image" with scenarios {
+  with_tool(() => {
+    expect places_of(in_line, 50.0, [0.597553, 0.396925, 0.199305])
+      == ["894.05 -16.28", "894.05 16.28"]
+  })
+}
+
+test "a position has its mirror image even if the least-squares fit misses a ping" with scenarios {
+  with_tool(() => {
+    beacons = [0.0, 198.0, 328.0, 673.0].map(east => (east, 0.0, 90.0))
+    expect places_of(beacons, 50.0, [0.1144, 0.2436, 0.331, 0.5603])
+      == ["-165.89 -8.83", "-165.89 8.83"]
+  })
+}

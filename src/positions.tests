@@ -460,3 +460,15 @@ test "every best fit has a position, whichever of their close paths the pings to
     expect_every_best_fit(found, all, chosen)
   }
 }
+
+test "a position has its mirror image across a line of beacons at very different depths" {
+  all = rings_of([
+    (0.0, 0.0, 5.0, 696.156),
+    (128.0, 0.0, 200.0, 848.514),
+    (318.0, 0.0, 200.0, 1034.717),
+    (382.0, 0.0, 200.0, 1097.62),
+    (485.0, 0.0, 200.0, 1197.34),
+  ])
+  found = locate(all, 1.0)
+  expect found.size > 1 and are_near(found, found.map(point => at(point.east, -point.north)))
+}
