@@ -472,3 +472,28 @@ test "a position has its mirror image across a line of beacons at very different
   found = locate(all, 1.0)
   expect found.size > 1 and are_near(found, found.map(point => at(point.east, -point.north)))
 }
+
+test "with beacons exactly in line, every position has its mirror image" (seed: u32) {
+  set_time_limit(120s)
+  var rng = random.new(seed)
+  for _ in 0..30 {
+    // The line runs any way across a map in UTM coordinates. The echo makes many fits miss a ping.
+    (origin, angle) = (at(350_000.0, 6_780_000.0), 7.0 * rng.float())
+    (east, north) = (angle.cos(), angle.sin())
+    good = by_a_line(edit rng, 0.0)
+    echo = Ring { ..good[1], ranges: [good[1].ranges[0] + 1.5 * rng.float()] }
+    all = (good + [echo]).map(ring => Ring {
+      ..ring,
+      center: at(origin.east + east * ring.center.east, origin.north + north * ring.center.east),
+    })
+
+    // A beacon that's off the line doesn't count if it disagrees.
+    stray = Ring { center: at(origin.east + 5000.0, origin.north), drop: 0.0, ranges: [10.0] }
+    found = locate(all + [stray], 1.0)
+    for point in found {
+      aside = (point.north - origin.north) * east - (point.east - origin.east) * north
+      image = at(point.east + 2.0 * aside * north, point.north - 2.0 * aside * east)
+      expect found.any(other => other.distance(image) <= 1.0)
+    }
+  }
+}
