@@ -143,7 +143,7 @@ fn best_fits(all: [Ring], tolerance: F64) -> List<Point> {
   best = leaders(all, outline, tolerance)
   if best.pieces.is_empty() { return [] }
 
-  map = Regions(all, tolerance, outline, best.pieces)
+  map = Regions(all, tolerance, outline, best.pieces).with_mirror_images_joined()
   var on_edges = List<Place>()
   for at, piece in best.pieces {
     invariant every place in on_edges { support(all, place.point, tolerance) == best.votes }
@@ -155,7 +155,11 @@ fn best_fits(all: [Ring], tolerance: F64) -> List<Point> {
   fitted = fitted_places(all, map, on_edges, tolerance)
     .filter(place => support(all, place.point, tolerance) == best.votes)
   spares = on_edges.sorted_by(place => roughness(all, place.point, tolerance))
-  with_spares(fitted, spares).map(place => place.point)
+  points = with_spares(fitted, spares).map(place => place.point)
+  images = points
+    .filter_map(point => map.mirror_image(point))
+    .filter(image => support(all, image, tolerance) == best.votes)
+  with_new(points, images, point => millimetres(point))
 }
 
 // A region may have several best fits, such as a position and a mirror image that's close by. The

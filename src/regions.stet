@@ -5,11 +5,15 @@ import math { tau }
 import ./edges { Corner, Edge, Piece }
 import ./rings { Point, Ring }
 
-// `pings` is how many agree along the piece. Regions are known by numbers, which only serve to
-// tell them apart.
-type Border { piece: Piece, pings: Int, region: Size? }
-
-pub type Regions { all: [Ring], tolerance: F64, edges: [Edge], borders: List<Border> }
+// `numbers` has each piece's region. Regions are known by numbers, which only serve to tell them
+// apart.
+pub type Regions {
+  all: [Ring],
+  tolerance: F64,
+  edges: [Edge],
+  pieces: [Piece],
+  numbers: List<Size?>,
+}
 
 // The pieces are in order of edge and angle. With each there has to be every other on which its
 // pings agree.
@@ -52,17 +56,34 @@ pub fn Regions.new(all: [Ring], tolerance: F64, outline: [Edge], pieces: [Piece]
 
   patches = joined.labels(pieces.size)
   lesser = Set.of(bettered.map(at => patches[at]))
-  borders = List.filled_by(pieces.size, at => Border {
-    piece: pieces[at],
-    pings: pings[at],
-    region: if lesser.has(patches[at]) { none } else { patches[at] },
-  })
-
+  numbers: List<Size?> =
+    List.filled_by(pieces.size, at => if lesser.has(patches[at]) { none } else { patches[at] })
   prove every at in 0..pieces.size {
-    if pings[at] == most { borders[at].region is not none }
+    if pings[at] == most { numbers[at] is not none }
   }
 
-  Regions { all, tolerance, edges: outline, borders }
+  Regions { all, tolerance, edges: outline, pieces, numbers }
+}
+
+// Gives a region and its exact mirror image one number, since what's found in one serves for both.
+pub fn Regions.with_mirror_images_joined(take self) -> Regions {
+  claim result.numbers.size == @numbers.size
+  claim every at, number in @numbers { (result.numbers[at] is none) == (number is none) }
+
+  var joined = UnionFind()
+  for at, piece in @pieces {
+    region = @numbers[at] else continue
+    image = @mirror_image(piece.point) else continue
+    if @of_point(image) is some(other) { _ = joined.union(region, other) }
+  }
+
+  labels = joined.labels(@pieces.size)
+  Regions { ..self, numbers: @numbers.map(number => number.map(region => labels[region])) }
+}
+
+// If the beacons that agree on a point are in line, returns the place across that line from it.
+pub fn Regions.mirror_image(self, point: Point) -> Point? {
+  rings.mirror_image(@rings_at(point), point)
 }
 
 // Each of the corners has a best piece, with at least this many pings.
@@ -89,20 +110,19 @@ pub fn Regions.rings_at(self, point: Point) -> List<Ring> {
 }
 
 // Returns the region of one of the pieces, by its index.
-pub fn Regions.of_piece(self, at: Int) -> Size? { @borders[at].region }
+pub fn Regions.of_piece(self, at: Int) -> Size? { @numbers[at] }
 
 // Nothing changes on the way from a point to its nearest edge, so they're in the same patch, unless
 // the edge's own ping only begins to agree there.
 pub fn Regions.of_point(self, point: Point) -> Size? {
   nearest = try @edges.find_min_by(edge => edge.distance(point))
   angle = @edges[nearest].angle_of(point)
-  border = try (@border_at(nearest, angle) else @border_at(nearest, angle + tau))
-  if border.pings == pings_at(@all, point, @tolerance) { border.region } else { none }
+  at = try (piece_at(@pieces, nearest, angle) else piece_at(@pieces, nearest, angle + tau))
+  pings = pings_at(@all, @pieces[at].point, @tolerance)
+  if pings == pings_at(@all, point, @tolerance) { @numbers[at] } else { none }
 }
 
-fn Regions.border_at(self, edge: Int, angle: F64) -> Border? {
-  after =
-    @borders.partition_point(border => (border.piece.edge, border.piece.from) <= (edge, angle))
-  border = try @borders.get(after - 1)
-  if border.piece.edge == edge and angle <= border.piece.to { border } else { none }
+fn piece_at(pieces: [Piece], edge: Int, angle: F64) -> Size? {
+  at = try Size.of(pieces.partition_point(piece => (piece.edge, piece.from) <= (edge, angle)) - 1)
+  if pieces[at].edge == edge and angle <= pieces[at].to { at } else { none }
 }

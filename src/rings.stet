@@ -160,6 +160,16 @@ fn is_closed_within(patch: [(F64, F64)], metres: F64) -> Bool {
   patch.size == 4 and patch.all(a => patch.all(b => (a.0 - b.0).abs() + (a.1 - b.1).abs() < metres))
 }
 
+// If the rings' beacons make one line, but for rounding, returns the point's reflection in it.
+pub fn mirror_image(all: [Ring], point: Point) -> Point? {
+  first = (try all.first()).center
+  farthest = (try all.max_by(ring => ring.center.distance(first))).center
+  if farthest == first { return none }
+  line = Baseline.between(first, farthest)
+  if all.any(ring => line.aside(ring.center).abs() > 1e-7) { return none }
+  Baseline { ..line, from: point }.point(0.0, -2.0 * line.aside(point))
+}
+
 // The line from one beacon to another. `east` and `north` make up one metre along it.
 type Baseline { from: Point, length: F64, east: F64, north: F64 }
 
@@ -178,6 +188,11 @@ fn Baseline.point(self, along: F64, aside: F64) -> Point {
     east: @from.east + along * @east - aside * @north,
     north: @from.north + along * @north + aside * @east,
   }
+}
+
+// How far a point is to the left of the line.
+fn Baseline.aside(self, point: Point) -> F64 {
+  (point.north - @from.north) * @east - (point.east - @from.east) * @north
 }
 
 // How far along the line the circles with these radii around its two ends cross.

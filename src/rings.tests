@@ -39,3 +39,12 @@ test "a long patch has a corner at each end, and a short one needs none" {
   expect found.all(point => [a, b].all(heard => 0.9999 < heard.misfit(point).abs() < 1.0))
   expect corners(a, ring(600.0, 0.0, [500.0]), 1.0).is_empty()
 }
+
+test "only beacons that make one line give a mirror image" {
+  point = Point { east: 25.0, north: 0.0 }
+  line = [ring(3.0, 4.0, [9.0]), ring(0.0, 0.0, [9.0]), ring(0.3, 0.4, [9.0])]
+  expect mirror_image(line, point) is some(image)
+    and image.distance(Point { east: -7.0, north: 24.0 }) < 1e-9
+  expect mirror_image(line + [ring(6.0, 8.001, [9.0])], point) is none
+  expect mirror_image([line[0], line[0]], point) is none
+}
