@@ -501,3 +501,14 @@ test "a position has its mirror image even if the least-squares fit misses a pin
       == ["-165.89 -8.83", "-165.89 8.83"]
   })
 }
+
+test "an echo that's a millisecond late doesn't stall a fix" with scenarios {
+  with_tool(() => {
+    beacons = [(0.0, 0.0, 100.0), (200.0, 100.0, 100.0), (400.0, 100.0, 100.0)]
+    heard = [("A", 0.23824), ("B", 0.386564), ("C", 0.514615), ("A", 0.239336)]
+    profile = [(0.0, 1483.0), (102.0, 1483.0)]
+    expect_table(survey_of(beacons, [fix_json("f", none, 50.0, heard)], profile: profile), [
+      "f,,50,-335.69,-100.42,,,1 2 3 4,,",
+    ])
+  })
+}
