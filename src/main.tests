@@ -512,3 +512,24 @@ test "an echo that's a millisecond late doesn't stall a fix" with scenarios {
     ])
   })
 }
+
+test "there's no position on the ridge between two best fits" with scenarios {
+  with_tool(() => {
+    expect places_of(in_line, 100.0, [0.8015, 0.6015, 0.4017])
+      == ["1201.88 -27.85", "1201.88 27.85"]
+  })
+}
+
+test "a region with a best fit has no position on its edge, so its fix is settled" with scenarios {
+  with_tool(() => {
+    beacons = [(0.0, 0.04, 100.0), (258.0, -0.04, 100.0), (381.0, 0.04, 100.0)]
+    fix = fix_json("f", 1.0, 100.0, in_turn([0.264, 0.092, 0.01]))
+    expect_table(survey_of(beacons, [fix], `"top_speed": 2,`), [
+      "f,1,100,396.00,0.02,settled,,1 2 3,,",
+    ])
+
+    exact = [0.0, 211.0, 577.0].map(east => (east, 0.0, 100.0))
+    expect places_of(exact, 100.0, [0.010667, 0.151333, 0.395333]) is ["-16.00 0.18"]
+      | ["-16.00 -0.18"]
+  })
+}
