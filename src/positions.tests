@@ -1,5 +1,5 @@
 import random { Rng }
-import ./valleys { by_a_line, fits_among, rows_of }
+import ./valleys { by_a_line, fits_among, rows_of, with_round_numbers }
 
 fn at(east: F64, north: F64) -> Point { Point { east, north } }
 
@@ -494,6 +494,30 @@ test "with beacons exactly in line, every position has its mirror image" (seed: 
       aside = (point.north - origin.north) * east - (point.east - origin.east) * north
       image = at(point.east + 2.0 * aside * north, point.north - 2.0 * aside * east)
       expect found.any(other => other.distance(image) <= 1.0)
+    }
+  }
+}
+
+// Whether every ping agrees somewhere on each of many rows from one place to another.
+fn share_a_sliver(all: [Ring], a: Point, b: Point) -> Bool {
+  List
+    .filled_by(1000, i => a.north + (b.north - a.north) * F64(i) / 1000.0)
+    .all(north => is_row_allowed(all, north, 1.0))
+}
+
+test "in a region with a best fit, each position is a fit or stands in for one" (seed: u32) {
+  set_time_limit(120s)
+  var rng = random.new(seed)
+  for _ in 0..15 {
+    for all in [with_round_numbers(edit rng), by_a_line(edit rng, 0.0), by_a_line(edit rng, 1.0)] {
+      listed = fits_among(rows_of(all))
+      best = listed.filter(fit => fit.worst < 0.95)
+      stand_ins = locate(all, 1.0).count(point => {
+        listed.all(fit => fit.floor.distance(point) > 0.3)
+          and best.any(fit => share_a_sliver(all, fit.floor, point))
+      })
+
+      expect stand_ins <= listed.size - best.size
     }
   }
 }

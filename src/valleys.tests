@@ -16,6 +16,16 @@ pub fn by_a_line(edit rng: Rng, scatter: F64) -> List<Ring> {
   })
 }
 
+// The robot is in line with the beacons, and at their depth. Such numbers make edges just touch, or
+// meet three at a point.
+pub fn with_round_numbers(edit rng: Rng) -> List<Ring> {
+  (scatter, noise) = (0.04 * F64(rng.below(2)), 0.15 * F64(rng.below(2)))
+  by_a_line(edit rng, 0.0).map(ring => {
+    center = Point { east: ring.center.east.round(), north: scatter * F64(rng.between(-1, 1)) }
+    Ring { center, drop: 0.0, ranges: [center.east.abs() + noise * F64(rng.between(-1, 1))] }
+  })
+}
+
 // The point of least cost in a row, and its worst misfit.
 pub data Row { floor: Point, cost: F64, worst: F64 }
 
