@@ -53,7 +53,7 @@ pub fn pieces(edges: [Edge], at: Int) -> List<Piece> {
     (to, end) = if i + 1 < cuts.size { cuts[i + 1] } else { (cuts[0].0 + tau, cuts[0].1) }
 
     // It's off the middle, which is often on a line of beacons. Edges may touch there without
-    // crossing, and a fit that starts there can't leave the line.
+    // crossing, and a fit that starts there only finds one side of the line.
     point = edge.point_at(from + 0.43 * (to - from))
     Piece { edge: at, from, to, ends: [start, end], point }
   })

@@ -52,25 +52,37 @@ fn descend(all: [Ring], weights: [F64], start: Point) -> Point {
 // Returns a point with a lower cost, unless the step to it is under a hundredth of a millimetre.
 fn step_down(terms: [Term], point: Point) -> Point? {
   here = cost(terms, point)
-  var (east, north) = newton_step(terms, point)
-  while east.abs() + north.abs() >= 1e-5 {
-    next = Point { east: point.east + east, north: point.north + north }
+  var step = step_in_a_bowl(terms, point) else step_in_a_valley(terms, point)
+  while step.across.abs() + step.along.abs() >= 1e-5 {
+    next = step.taken_from(point)
     if cost(terms, next) < here { return next }
-    east /= 2.0
-    north /= 2.0
+    step.across /= 2.0
+    step.along /= 2.0
   }
 
   none
 }
 
-// Newton's step, without the cost's negative curvature, which could throw the point over to its
-// mirror image and lose one of the two.
-fn newton_step(terms: [Term], point: Point) -> (F64, F64) {
+// A step goes some metres along a curve, and some across it. `east` and `north` make up one metre
+// across it.
+type Step { east: F64, north: F64, curvature: F64, across: F64, along: F64 }
+
+fn Step.taken_from(self, point: Point) -> Point {
+  across = @across - @curvature * @along * @along / 2.0
+  Point {
+    east: point.east + across * @east - @along * @north,
+    north: point.north + across * @north + @along * @east,
+  }
+}
+
+// Newton's step, without the cost's negative curvature. It's none unless the rings cross at a few
+// degrees or more, and widely enough for their own curves not to matter. The weights add up to 1.
+fn step_in_a_bowl(terms: [Term], point: Point) -> Step? {
   ridge = 1e-12  // This keeps the matrix invertible when all the rings run the same way.
-  var xx = ridge, xy = 0.0, yy = ridge, pull_x = 0.0, pull_y = 0.0
+  var xx = ridge, xy = 0.0, yy = ridge, pull_x = 0.0, pull_y = 0.0, curves = 0.0
   for Term { circle, weight } in terms {
     distance = circle.distance(point)
-    if distance == 0.0 { continue }  // On the beacon itself, no direction is downhill.
+    if distance == 0.0 { return none }
     x = (point.east - circle.center.east) / distance
     y = (point.north - circle.center.north) / distance
     misfit = circle.range - distance
@@ -80,8 +92,70 @@ fn newton_step(terms: [Term], point: Point) -> (F64, F64) {
     yy += weight * (y * y * (1.0 - bend) + bend)
     pull_x += weight * misfit * x
     pull_y += weight * misfit * y
+    curves += weight * misfit.abs() / distance
   }
 
   determinant = xx * yy - xy * xy
-  ((yy * pull_x - xy * pull_y) / determinant, (xx * pull_y - xy * pull_x) / determinant)
+  if determinant / (xx + yy) < 0.001 + 4.0 * curves { return none }
+  across = (yy * pull_x - xy * pull_y) / determinant
+  along = (xx * pull_y - xy * pull_x) / determinant
+  Step { east: 1.0, north: 0.0, curvature: 0.0, across, along }
+}
+
+// Returns one metre in the direction in which the cost curves up the most.
+fn across_the_valley(terms: [Term], point: Point) -> (F64, F64) {
+  var cosine = 0.0, sine = 0.0  // These are in proportion to those of twice the angle.
+  for Term { circle, weight } in terms {
+    distance = circle.distance(point)
+    if distance == 0.0 { continue }
+    (east, north) = (point.east - circle.center.east, point.north - circle.center.north)
+    share = weight * circle.range / distance.powi(3)
+    cosine += share * (east * east - north * north)
+    sine += share * 2.0 * east * north
+  }
+
+  angle = sine.atan2(cosine) / 2.0
+  (angle.cos(), angle.sin())
+}
+
+// How the cost changes in one direction: how fast it falls, and how much it curves up.
+type Slope { pull: F64 = 0.0, stiffness: F64 = 0.0 }
+
+fn Slope.levels_out_within(self, metres: F64) -> Bool { @pull.abs() < @stiffness * metres }
+
+// Where the cost curves down, this is the longest step even if nothing pulls. So a descent doesn't
+// come to rest on the ridge between a position and its mirror image.
+fn Slope.step(self, longest: F64) -> F64 {
+  if @levels_out_within(longest) { @pull / @stiffness } else { longest.copysign(@pull) }
+}
+
+// Where rings run nearly the same way, the cost has a narrow valley that curves with them, and a
+// straight step would soon climb its side. This is Newton's step across the valley and along it.
+fn step_in_a_valley(terms: [Term], point: Point) -> Step {
+  (east, north) = across_the_valley(terms, point)
+  var across = Slope {}, along = Slope {}, bend = 0.0, smallest = F64.infinity()
+  for Term { circle, weight } in terms {
+    distance = circle.distance(point)
+    if distance == 0.0 { continue }  // On the beacon itself, no direction is downhill.
+    (to_east, to_north) = (point.east - circle.center.east, point.north - circle.center.north)
+    x = (to_east * east + to_north * north) / distance
+    y = (to_north * east - to_east * north) / distance
+    misfit = circle.range - distance
+    across.pull += weight * misfit * x
+    along.pull += weight * misfit * y
+    across.stiffness += weight * (circle.range * x * x - misfit) / distance
+    along.stiffness += weight * (circle.range * y * y - misfit) / distance
+    bend += weight * circle.range * x / (distance * distance)
+    smallest = min(smallest, max(distance, circle.range))
+  }
+
+  // The slopes say little about places that are far round the smallest ring. The centimetre lets a
+  // descent pass a beacon whose range is all but nothing.
+  longest = smallest / 4.0 + 0.01
+  curvature = if across.levels_out_within(longest) { bend / across.stiffness } else { 0.0 }
+
+  // This makes it the stiffness of the valley's floor. That of its side can be much less, which
+  // would throw the point over to its mirror image, or much more, which would make it crawl.
+  along.stiffness += curvature * across.pull
+  Step { east, north, curvature, across: across.step(longest), along: along.step(longest) }
 }

@@ -22,3 +22,16 @@ test "a fit can start on a beacon" {
   pair = [ring(0.0, 0.0, [0.5]), ring(60.0, 0.0, [60.0])]
   expect fit(pair, Point { east: 0.0, north: 0.0 }, 1.0) is not none
 }
+
+test "a fit that starts on the ridge between mirror images goes down to one of them" {
+  pair = [ring(0.0, 0.0, [50.0]), ring(60.0, 0.0, [50.0])]
+  point = least_squares(pair, Point { east: each(30.0, 45.0, 200.0), north: 0.0 })
+  expect point.east.is_near(30.0, 1e-4) and point.north.abs().is_near(40.0, 1e-4)
+}
+
+test "a fit follows a flat valley for kilometres, between a ping and its echo" {
+  robot = Point { east: 3000.0, north: 4000.0 }
+  other = ring(2.0, 0.0, [robot.distance(Point { east: 2.0, north: 0.0 })])
+  all = [ring(0.0, 0.0, [4999.1]), ring(0.0, 0.0, [5000.9]), other]
+  expect least_squares(all, Point { east: -3000.0, north: 4000.0 }).distance(robot) < 0.01
+}

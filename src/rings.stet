@@ -113,7 +113,7 @@ pub fn crossings(a: Ring, b: Ring, tolerance: F64) -> List<Point> {
       radius = a.circle(range_a).radius(0.0)
       along = baseline.along(radius, b.circle(range_b).radius(0.0))
 
-      // A fit that starts on a line of beacons can't leave it, so never start there.
+      // A fit that starts on a line of beacons only finds one side of it, so never start there.
       aside = max(radius * radius - along * along, tolerance * tolerance).sqrt()
       found.extend([baseline.point(along, aside), baseline.point(along, -aside)])
     }
