@@ -14,7 +14,7 @@ pub type Corner = (Int, Int)
 pub data Piece { edge: Int, from: F64, to: F64, ends: [Corner; 2], point: Point }
 
 // Edges lie this far inside the tolerance, so that rounding can't put their points outside it.
-const inset = 1e-6
+pub const inset = 1e-6
 
 pub fn of(all: [Ring], tolerance: F64) -> List<Edge> {
   var edges = List<Edge>(), beacons = List<Point>()

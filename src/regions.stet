@@ -24,17 +24,9 @@ pub fn Regions.new(all: [Ring], tolerance: F64, outline: [Edge], pieces: [Piece]
 
   pings = pieces.map(piece => pings_at(all, piece.point, tolerance))
 
-  // Of the pieces that end at a corner, the best has every ping that the others do.
-  var best = Map<Corner, Size>()
+  var meeting = Map<Corner, List<Size>>()
   for at, piece in pieces {
-    invariant every done in 0..at { is_matched(pieces[done].ends, pings[done], best, pings) }
-
-    for i, corner in piece.ends {
-      invariant every done in 0..at { is_matched(pieces[done].ends, pings[done], best, pings) }
-      invariant is_matched(piece.ends[..i], pings[at], best, pings)
-
-      if pings[at] > pings[best.get_or_insert(corner, at)] { best[corner] = at }
-    }
+    for corner in piece.ends { meeting.get_or_insert(corner, []).push(at) }
   }
 
   // Only pieces with equal pings are joined, and none with the most is bettered. So the patch of
@@ -45,12 +37,16 @@ pub fn Regions.new(all: [Ring], tolerance: F64, outline: [Edge], pieces: [Piece]
     invariant joins_equals(joined, pings)
     invariant every one in bettered { one < pings.size and pings[one] < most }
 
-    for corner in piece.ends {
+    // Where three edges meet or two just touch, rounding can cut off a speck of a piece from the
+    // corners of its patch. It still lies on another of the patch's pieces.
+    at_corners = meeting[piece.ends[0]] + meeting[piece.ends[1]]
+    for other in at_corners + pieces_nearest(outline, pieces, piece.point) {
       invariant joins_equals(joined, pings)
       invariant every one in bettered { one < pings.size and pings[one] < most }
 
-      other = best[corner]
-      if pings[other] > pings[at] { bettered.push(at) } else { _ = joined.union(at, other) }
+      if not keeps_every_ping(all, piece.point, pieces[other].point, tolerance) { continue }
+      if pings[other] > pings[at] { bettered.push(at) }
+      if pings[other] == pings[at] { _ = joined.union(at, other) }
     }
   }
 
@@ -86,11 +82,9 @@ pub fn Regions.mirror_image(self, point: Point) -> Point? {
   rings.mirror_image(@rings_at(point), point)
 }
 
-// Each of the corners has a best piece, with at least this many pings.
-spec fn is_matched(corners: [Corner], least: Int, best: Map<Corner, Size>, pings: [Int]) -> Bool {
-  every corner in corners {
-    best.get(corner) is some(at) and at < pings.size and pings[at] >= least
-  }
+// Returns the rings that agree with a point.
+pub fn Regions.rings_at(self, point: Point) -> List<Ring> {
+  @all.filter(ring => ring.misfit(point).abs() <= @tolerance)
 }
 
 spec fn joins_equals(joined: UnionFind, pings: [Int]) -> Bool {
@@ -104,9 +98,13 @@ fn pings_at(all: [Ring], point: Point, tolerance: F64) -> Int {
   all.count(ring => ring.misfit(point).abs() <= tolerance)
 }
 
-// Returns the rings that agree with a point.
-pub fn Regions.rings_at(self, point: Point) -> List<Ring> {
-  @all.filter(ring => ring.misfit(point).abs() <= @tolerance)
+// Whether each ping that agrees at one point agrees at the other.
+fn keeps_every_ping(all: [Ring], from: Point, to: Point, tolerance: F64) -> Bool {
+  all.all(ring => ring.misfit(to).abs() <= tolerance or ring.misfit(from).abs() > tolerance)
+}
+
+pub fn Regions.have_the_same_pings(self, a: Point, b: Point) -> Bool {
+  @all.all(ring => (ring.misfit(a).abs() <= @tolerance) == (ring.misfit(b).abs() <= @tolerance))
 }
 
 // Returns the region of one of the pieces, by its index.
@@ -115,11 +113,24 @@ pub fn Regions.of_piece(self, at: Int) -> Size? { @numbers[at] }
 // Nothing changes on the way from a point to its nearest edge, so they're in the same patch, unless
 // the edge's own ping only begins to agree there.
 pub fn Regions.of_point(self, point: Point) -> Size? {
-  nearest = try @edges.find_min_by(edge => edge.distance(point))
-  angle = @edges[nearest].angle_of(point)
-  at = try (piece_at(@pieces, nearest, angle) else piece_at(@pieces, nearest, angle + tau))
-  pings = pings_at(@all, @pieces[at].point, @tolerance)
-  if pings == pings_at(@all, point, @tolerance) { @numbers[at] } else { none }
+  nearest = pieces_nearest(@edges, @pieces, point)
+  @numbers[try nearest.first_where(at => @have_the_same_pings(point, @pieces[at].point))]
+}
+
+// Returns those of the pieces that are as near to a point as any edge is. Where edges touch, there
+// are several, and rounding can't tell which is the nearest.
+fn pieces_nearest(outline: [Edge], pieces: [Piece], point: Point) -> List<Size> {
+  distances = outline.map(edge => edge.distance(point))
+  least = distances.min() else return []
+  var found = List<Size>()
+  for edge, distance in distances {
+    if distance > least + edges.inset { continue }
+    angle = outline[edge].angle_of(point)
+    at = piece_at(pieces, edge, angle) else piece_at(pieces, edge, angle + tau) else continue
+    found.push(at)
+  }
+
+  found
 }
 
 fn piece_at(pieces: [Piece], edge: Int, angle: F64) -> Size? {

@@ -43,3 +43,14 @@ test "a patch is no region if a better one lies wholly inside it" {
   (found, count) = regions_of(all, [(2.0, 0.0), (-10.0, 0.0)])
   expect count == 1 and found is [some(_), none]
 }
+
+test "edges that just touch neither split a region nor hide it from a point" {
+  east = F64(each(1..40))
+  all = [ring(0.0, east + 2.0), ring(211.0, east + 213.0), ring(577.0, east + 579.0)]
+  (found, count) = regions_of(all, [(-east - 2.0, 0.0)])
+  expect count == 1 and found is [some(_)]
+}
+
+test "an echo that's late by just twice the tolerance has regions of its own" {
+  expect regions_of([ring(0.0, 50.0), ring(60.0, 50.0), ring(60.0, 52.0)], []).1 == 4
+}
