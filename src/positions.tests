@@ -521,3 +521,25 @@ test "in a region with a best fit, each position is a fit or stands in for one" 
     }
   }
 }
+
+test "a fit that misses a ping has no stand-in on the slope of another, 90 m away" {
+  all = rings_of([
+    (0.1, -0.29, 10.0, 684.09),
+    (87.93, 30.31, 0.0, 775.36),
+    (239.92, 80.31, 10.0, 937.08),
+    (492.01, 165.18, 10.0, 1201.38),
+  ])
+  expect are_near(locate(all, 1.0), [at(-664.077, -162.544)])
+}
+
+test "a fit that misses a ping by a centimetre keeps its own stand-in" {
+  all = rings_of([
+    (0.34, -0.31, 200.0, 434.79),
+    (111.83, 122.68, 5.0, 551.15),
+    (334.69, 368.76, 5.0, 884.6),
+    (454.75, 500.18, 5.0, 1061.03),
+    (624.73, 687.57, 200.0, 1329.57),
+  ])
+  fit = at(-271.836, -273.763)
+  expect worst_miss(all, fit) > 1.0 and locate(all, 1.0)[0].distance(fit) < 0.1
+}
