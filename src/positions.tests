@@ -1,5 +1,5 @@
 import random { Rng }
-import ./valleys { by_a_line, fits_among, rows_of, with_round_numbers }
+import ./valleys { by_a_line, downhill_from, fits_among, rows_of, with_round_numbers }
 
 fn at(east: F64, north: F64) -> Point { Point { east, north } }
 
@@ -508,16 +508,23 @@ fn share_a_sliver(all: [Ring], a: Point, b: Point) -> Bool {
 test "in a region with a best fit, each position is a fit or stands in for one" (seed: u32) {
   set_time_limit(120s)
   var rng = random.new(seed)
-  for _ in 0..15 {
-    for all in [with_round_numbers(edit rng), by_a_line(edit rng, 0.0), by_a_line(edit rng, 1.0)] {
-      listed = fits_among(rows_of(all))
+  for _ in 0..40 {
+    for all in [
+      with_round_numbers(edit rng),
+      by_a_line(edit rng, 0.0),
+      by_a_line(edit rng, 1.0),
+      by_a_line(edit rng, 5.0),
+    ] {
+      rows = rows_of(all)
+      listed = fits_among(rows)
       best = listed.filter(fit => fit.worst < 0.95)
-      stand_ins = locate(all, 1.0).count(point => {
+      stand_ins = locate(all, 1.0).filter(point => {
         listed.all(fit => fit.floor.distance(point) > 0.3)
           and best.any(fit => share_a_sliver(all, fit.floor, point))
       })
 
-      expect stand_ins <= listed.size - best.size
+      expect stand_ins.size <= listed.size - best.size
+      expect stand_ins.all(point => downhill_from(point, rows).worst >= 0.95)
     }
   }
 }

@@ -69,3 +69,12 @@ pub fn fits_among(rows: [Row]) -> List<Row> {
 
   found
 }
+
+// Returns the fit at the foot of the slope that a point is on.
+pub fn downhill_from(point: Point, rows: [Row]) -> Row {
+  var at =
+    rows.find_min_by(row => (row.floor.north - point.north).abs()) else panic("there are rows")
+  while at + 1 < rows.size and rows[at + 1].cost < rows[at].cost { at += 1 }
+  while at > 0 and rows[at - 1].cost < rows[at].cost { at -= 1 }
+  rows[at]
+}
