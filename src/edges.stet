@@ -77,6 +77,13 @@ pub fn Edge.distance(self, point: Point) -> F64 {
   ((east * east + north * north).sqrt() - @radius).abs()
 }
 
+// Returns the point on one of this edge's pieces that's nearest to another point.
+pub fn Edge.nearest_on(self, piece: Piece, point: Point) -> Point {
+  angle = piece.from + (@angle_of(point) - piece.from).floor_mod(tau)
+  if angle <= piece.to { return @point_at(angle) }
+  @point_at(if angle - piece.to < piece.from + tau - angle { piece.to } else { piece.from })
+}
+
 fn Edge.point_at(self, angle: F64) -> Point {
   Point { east: @center.east + @radius * angle.cos(), north: @center.north + @radius * angle.sin() }
 }

@@ -173,10 +173,17 @@ fn fitted_places(all: [Ring], map: Regions, on_edges: [Place], tolerance: F64) -
     descent => descent.ending(),
   )
 
-  descents.filter_map(descent => {
-    point = try fits.fit(map.rings_at(descent.start.point), descent.fit, tolerance)
-    Place { point, region: try map.of_point(point) }
-  })
+  // A fit that misses one of its pings has at most one stand-in, however often it's reached.
+  var places = List<Place>(), missed = Set<Ending>()
+  for descent in descents {
+    if regions.keeps_every_ping(all, descent.start.point, descent.fit, tolerance) {
+      if descent.place_at(descent.fit, map) is some(place) { places.push(place) }
+    } else if missed.add(descent.ending()) and descent.stand_in(map, tolerance) is some(place) {
+      places.push(place)
+    }
+  }
+
+  places
 }
 
 // `fit` is the least-squares fit that lies downhill from `start`, for the pings that agree there.
@@ -211,6 +218,35 @@ fn with_new<T: Copy, K: Key + Copy>(items: [T], others: [T], key: fn(T) -> K) ->
 
   known = Set.of(items.map(key))
   items + others.filter(other => not known.has(key(other)))
+}
+
+// A point where another ping agrees too is no fit of them all. Its region has descents of its own.
+fn Descent.place_at(self, point: Point, map: Regions) -> Place? {
+  if not map.have_the_same_pings(@start.point, point) { return none }
+  Place { point, region: try map.of_point(point) }
+}
+
+// Returns a place near the fit that all of its pings agree with.
+fn Descent.stand_in(self, map: Regions, tolerance: F64) -> Place? {
+  agreed = map.rings_at(@start.point)
+  point = try fits.fit(agreed, @fit, tolerance)
+  if leads_to(@fit, point, agreed, tolerance) { return @place_at(point, map) }
+
+  // Weighting the pings can slide the point over to another fit, even if this one only just misses.
+  edge = try map.nearest_in(@start.region, @fit)
+  if are_separate(edge, @fit, tolerance) or not leads_to(@fit, edge, agreed, tolerance) {
+    return none
+  }
+
+  @place_at(edge, map)
+}
+
+// Whether a point is on the slope down to a fit that misses a ping, or to its exact mirror image.
+fn leads_to(fit: Point, point: Point, agreed: [Ring], tolerance: F64) -> Bool {
+  end = fits.least_squares(agreed, point)
+  image = rings.mirror_image(agreed, end) else end
+  agreed.any(ring => not agrees(ring, end, tolerance))
+    and not (are_separate(end, fit, tolerance) and are_separate(image, fit, tolerance))
 }
 
 // Every fit may be drawn away from a region, to a better one. It then gets its first spare.

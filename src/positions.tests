@@ -519,7 +519,8 @@ test "in a region with a best fit, each position is a fit or stands in for one" 
       listed = fits_among(rows)
       best = listed.filter(fit => fit.worst < 0.95)
       stand_ins = locate(all, 1.0).filter(point => {
-        listed.all(fit => fit.floor.distance(point) > 0.3)
+        listed.all(fit => fit.floor.distance(point) > 0.5)
+          and downhill_from(point, rows).floor.north.abs() < 100.0  // The model's rows end there.
           and best.any(fit => share_a_sliver(all, fit.floor, point))
       })
 

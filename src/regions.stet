@@ -99,7 +99,7 @@ fn pings_at(all: [Ring], point: Point, tolerance: F64) -> Int {
 }
 
 // Whether each ping that agrees at one point agrees at the other.
-fn keeps_every_ping(all: [Ring], from: Point, to: Point, tolerance: F64) -> Bool {
+pub fn keeps_every_ping(all: [Ring], from: Point, to: Point, tolerance: F64) -> Bool {
   all.all(ring => ring.misfit(to).abs() <= tolerance or ring.misfit(from).abs() > tolerance)
 }
 
@@ -115,6 +115,16 @@ pub fn Regions.of_piece(self, at: Int) -> Size? { @numbers[at] }
 pub fn Regions.of_point(self, point: Point) -> Size? {
   nearest = pieces_nearest(@edges, @pieces, point)
   @numbers[try nearest.first_where(at => @have_the_same_pings(point, @pieces[at].point))]
+}
+
+// Returns the point on a region's edge that's nearest to another point.
+pub fn Regions.nearest_in(self, region: Size, point: Point) -> Point? {
+  var near = List<Point>()
+  for at, piece in @pieces {
+    if @numbers[at] == region { near.push(@edges[piece.edge].nearest_on(piece, point)) }
+  }
+
+  near.min_by(other => other.distance(point))
 }
 
 // Returns those of the pieces that are as near to a point as any edge is. Where edges touch, there

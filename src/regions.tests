@@ -54,3 +54,16 @@ test "edges that just touch neither split a region nor hide it from a point" {
 test "an echo that's late by just twice the tolerance has regions of its own" {
   expect regions_of([ring(0.0, 50.0), ring(60.0, 50.0), ring(60.0, 52.0)], []).1 == 4
 }
+
+test "a region's nearest point is on a side, or else at a corner" {
+  all = [ring(0.0, 49.0), ring(60.0, 49.0)]
+  outline = edges.of(all, 1.0)
+  pieces = List.filled_by(outline.size, at => edges.pieces(outline, at)).flatten()
+  map = Regions(all, 1.0, outline, pieces)
+  north = map.of_point(Point { east: 30.0, north: 38.7 }) else panic("the rings cross there")
+  (from, to) = each(
+    (Point { east: 30.0, north: 90.0 }, Point { east: 30.0, north: 40.0 }),
+    (Point { east: 62.0, north: 78.46 }, Point { east: 31.0, north: 39.23 }),
+  )
+  expect map.nearest_in(north, from) is some(point) and point.distance(to) < 0.001
+}
