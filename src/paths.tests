@@ -140,3 +140,13 @@ test "every marched ray that stays in the water is found" (
     .flat_map(depth => taking(sea, depth_at(from), depth, seconds))
   expect found.any(path => path.range.is_near(range, 2.0 * range_resolution))
 }
+
+test "a ping in a finely sampled cast crosses each layer only a few times" {
+  sea = water_of(List.filled_by(501, i => (F64(i), 1480.0 + 0.02 * F64(i))))
+  [path] = taking(sea, 100.0, 50.0, 0.4540526) else panic("there's one path")
+  expect path.across.is_near(600.0.hypot(300.0), 0.001)
+  crossed = Arcs.trace.calls.sum(
+    call => call.args.between.size + call.args.above.size + call.args.below.size
+  )
+  expect crossed < 20 * sea.samples.size
+}
