@@ -34,20 +34,31 @@ spec fn turns_in_the_water(band: Band, column: Column) -> Bool {
   turns_at(column.above, band.above, band) and turns_at(column.below, band.below, band)
 }
 
-// Returns the first sample that's faster than `speed`.
-fn turning_sample(side: [Sample], speed: F64) -> Size? {
-  for at, sample in side {
-    if sample.speed > speed { return at }
+// Returns the first sample that's faster than `speed`, of those from index `start` on.
+fn turning_sample(side: [Sample], speed: F64, start: Size = 0) -> Size? {
+  for at in start..side.size {
+    if side[at].speed > speed { return at }
   }
 
   none
 }
 
-fn band_from(column: Column, speed: F64) -> Band {
+// Nothing turns a ray of this turning speed before the sample at `far`, or at all if that's none.
+spec fn gets_to(side: [Sample], far: Size?, speed: F64) -> Bool {
+  every at, sample in side {
+    if at < (far else side.size) { not sample.speed > speed }
+  }
+}
+
+// A steeper ray gets at least as far on each side as a flatter one, so the search for its turns
+// carries on from those of the band before.
+fn band_from(column: Column, speed: F64, flatter_above: Size?, flatter_below: Size?) -> Band {
+  proved require gets_to(column.above, flatter_above, speed),
+    gets_to(column.below, flatter_below, speed)
   claim identical(result.speed, speed) and turns_in_the_water(result, column)
 
-  above = turning_sample(column.above, speed)
-  below = turning_sample(column.below, speed)
+  above = turning_sample(column.above, speed, flatter_above else column.above.size)
+  below = turning_sample(column.below, speed, flatter_below else column.below.size)
   var limit: F64? = none
   if above is some(at) { limit = column.above[at].speed }
   if below is some(at) and not (limit is some(lower) and lower < column.below[at].speed) {
@@ -72,12 +83,12 @@ pub fn bands(column: Column) -> List<Band> {
 
   claim result.size > 0 and result[result.size - 1].limit is none
 
-  var speed = column.between.map(sample => sample.speed).max() else panic("a column has two ends")
-  var found = List<Band>()
+  fastest = column.between.map(sample => sample.speed).max() else panic("a column has two ends")
+  var found = List<Band>(), band = band_from(column, fastest, 0, 0)
   loop {
-    band = band_from(column, speed)
     found.push(band)
     speed = band.limit else return found
+    band = band_from(column, speed, band.above, band.below)
   }
 }
 
