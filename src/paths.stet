@@ -1,6 +1,7 @@
 // Searches for the direct paths that take a given time.
 import ./arcs { Arcs, Legs }
 import ./fans { Band, Route }
+import ./sieve
 import ./water { Column, Water }
 
 pub data Path {
@@ -33,8 +34,14 @@ pub fn taking(sea: Water, from: F64, to: F64, seconds: F64) -> List<Path> {
   search = Search { column: sea.column(from, to), is_from_below: from > to, seconds }
   var found = List<Path>()
   if fans.has_level_path(search.column) { found.push(search.level_path()) }
-  for at, band in fans.bands(search.column) {
-    flattest = if at == 0 { search.flattest_sine() } else { fans.flattest_sine }
+  bands = fans.bands(search.column)
+  likely = sieve.bands_worth_searching(search.column, bands, (least, most) => {
+    least.seconds - time_resolution <= seconds <= most.seconds + time_resolution
+  })
+
+  for band in likely {
+    is_first = band.speed == bands[0].speed
+    flattest = if is_first { search.flattest_sine() } else { fans.flattest_sine }
     if flattest >= band.steepest_sine() { continue }
     flat = band.trace(search.column, flattest)
     steep = band.trace(search.column, band.steepest_sine())

@@ -1,6 +1,7 @@
 // Finds the distances from a beacon at which no direct path reaches a given depth.
 import ./arcs { Legs }
 import ./fans { Band, Route }
+import ./sieve
 import ./water { Column, Water }
 
 // A stretch of distances across the map, in metres.
@@ -38,7 +39,14 @@ pub fn between(sea: Water, from: F64, to: F64, farthest: F64) -> List<Shadow> {
     resolution: resolution(farthest),
   }
 
-  for band in fans.bands(column) {
+  // The rays that don't turn reach every distance out to the flattest one's.
+  bands = fans.bands(column)
+  darkness.light(0.0, bands[0].trace(column, fans.flattest_sine).between.across)
+  likely = sieve.bands_worth_searching(column, bands, (least, most) => {
+    darkness.overlaps(least.across, most.across)
+  })
+
+  for band in likely {
     flat = band.trace(column, fans.flattest_sine)
     steep = band.trace(column, band.steepest_sine())
     for first in band.routes() {
