@@ -144,6 +144,7 @@ fn best_fits(all: [Ring], tolerance: F64) -> List<Point> {
   if best.pieces.is_empty() { return [] }
 
   map = Regions(all, tolerance, outline, best.pieces).with_mirror_images_joined()
+  prove any at in 0..best.pieces.size { map.of_piece(at) is not none }
   var on_edges = List<Place>()
   for at, piece in best.pieces {
     invariant every place in on_edges { support(all, place.point, tolerance) == best.votes }
@@ -156,9 +157,24 @@ fn best_fits(all: [Ring], tolerance: F64) -> List<Point> {
     .filter(place => support(all, place.point, tolerance) == best.votes)
   spares = on_edges.sorted_by(place => roughness(all, place.point, tolerance))
   points = with_spares(fitted, spares).map(place => place.point)
+  prove every point in points { support(all, point, tolerance) == best.votes }
+  with_mirror_images(points, best.votes, all, map, tolerance)
+}
+
+// Adds the exact mirror images that are missing, if they have the votes.
+fn with_mirror_images(
+  points: [Point],
+  votes: Int,
+  all: [Ring],
+  map: Regions,
+  tolerance: F64,
+) -> List<Point> {
+  proved require have_votes(points, votes, all, tolerance)
+  claim have_votes(result, votes, all, tolerance) and result.size >= points.size
+
   images = points
     .filter_map(point => map.mirror_image(point))
-    .filter(image => support(all, image, tolerance) == best.votes)
+    .filter(image => support(all, image, tolerance) == votes)
   with_new(points, images, point => millimetres(point))
 }
 

@@ -64,7 +64,7 @@ pub fn Regions.new(all: [Ring], tolerance: F64, outline: [Edge], pieces: [Piece]
 // Gives a region and its exact mirror image one number, since what's found in one serves for both.
 pub fn Regions.with_mirror_images_joined(take self) -> Regions {
   claim result.numbers.size == @numbers.size
-  claim every at, number in @numbers { (result.numbers[at] is none) == (number is none) }
+  claim every at in 0..@numbers.size { (result.of_piece(at) is none) == (@of_piece(at) is none) }
 
   var joined = UnionFind()
   for at, piece in @pieces {
