@@ -21,7 +21,7 @@ pub fn of(all: [Ring], tolerance: F64) -> List<Edge> {
   for ring in all {
     beacons.push_unique(ring.center)
     for radius in ring.limits(tolerance - inset) {
-      edges.push(Edge { center: ring.center, radius })
+      edges.push_unique(Edge { center: ring.center, radius })
     }
   }
 

@@ -21,6 +21,11 @@ test "a ring that's wholly within the tolerance of another has a piece that both
     .any(piece => [disc, small].all(heard => heard.misfit(piece.point).abs() <= 1.0))
 }
 
+test "a ping that's repeated exactly adds no edges" {
+  heard = ring(0.0, 0.0, 50.0)
+  expect of([heard, heard, heard], 1.0) == of([heard], 1.0)
+}
+
 type Metres = Int where 0 <= it <= 12
 
 test "pieces meet at their corners, and the same pings agree all along each" (
