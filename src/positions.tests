@@ -1,5 +1,5 @@
 import random { Rng }
-import ./valleys { by_a_line, downhill_from, fits_among, rows_of, with_round_numbers }
+import ./valleys { by_a_line, downhill_from, fits_among, is_a_fit, rows_of, with_round_numbers }
 
 fn at(east: F64, north: F64) -> Point { Point { east, north } }
 
@@ -519,7 +519,7 @@ test "in a region with a best fit, each position is a fit or stands in for one" 
       listed = fits_among(rows)
       best = listed.filter(fit => fit.worst < 0.95)
       stand_ins = locate(all, 1.0).filter(point => {
-        listed.all(fit => fit.floor.distance(point) > 0.5)
+        not is_a_fit(all, point)
           and downhill_from(point, rows).floor.north.abs() < 100.0  // The model's rows end there.
           and best.any(fit => share_a_sliver(all, fit.floor, point))
       })
@@ -550,4 +550,14 @@ test "a fit that misses a ping by a centimetre keeps its own stand-in" {
   ])
   fit = at(-271.836, -273.763)
   expect worst_miss(all, fit) > 1.0 and locate(all, 1.0)[0].distance(fit) < 0.1
+}
+
+test "a second best fit stays, though the ridge beside it is only 20 cm away" {
+  all = rings_of([
+    (254.27951, 0.525133, 0.0, 254.190172),
+    (471.487752, -0.56239, 25.0, 472.743263),
+    (650.206569, -0.747419, 50.0, 651.756441),
+    (859.615382, 0.386616, 25.0, 859.827506),
+  ])
+  expect are_near(locate(all, 1.0), [at(0.153, 11.651), at(0.028, -4.595)], 0.01)
 }

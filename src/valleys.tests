@@ -29,35 +29,36 @@ pub fn with_round_numbers(edit rng: Rng) -> List<Ring> {
 // The point of least cost in a row, and its worst misfit.
 pub data Row { floor: Point, cost: F64, worst: F64 }
 
-const row_height = 0.25
-
-// Returns the rows from north -100 to 100, for pings that have one range each.
-pub fn rows_of(all: [Ring]) -> List<Row> {
-  var rows = List<Row>(), east = 0.0
-  for row in -400..=400 {
-    north = row_height * F64(row)
-    var cost = 0.0, worst = 0.0, shift = 1.0
-    while shift.abs() > 1e-9 {
-      var pull = 0.0, stiffness = 0.0
-      (cost, worst) = (0.0, 0.0)
-      for ring in all {
-        (x, y) = (east - ring.center.east, north - ring.center.north)
-        distance = (x * x + y * y + ring.drop * ring.drop).sqrt()
-        misfit = ring.ranges[0] - distance
-        cost += misfit * misfit
-        worst = max(worst, misfit.abs())
-        pull += misfit * x / distance
-        stiffness += x * x / (distance * distance)
-      }
-
-      shift = pull / stiffness
-      east += shift
+// The pings have one range each.
+fn row_at(all: [Ring], north: F64) -> Row {
+  var east = 0.0
+  loop {
+    var cost = 0.0, worst = 0.0, pull = 0.0, stiffness = 0.0
+    for ring in all {
+      (x, y) = (east - ring.center.east, north - ring.center.north)
+      distance = (x * x + y * y + ring.drop * ring.drop).sqrt()
+      misfit = ring.ranges[0] - distance
+      cost += misfit * misfit
+      worst = max(worst, misfit.abs())
+      pull += misfit * x / distance
+      stiffness += x * x / (distance * distance)
     }
 
-    rows.push(Row { floor: Point { east, north }, cost, worst })
+    if (pull / stiffness).abs() <= 1e-9 { return Row { floor: Point { east, north }, cost, worst } }
+    east += pull / stiffness
   }
+}
 
-  rows
+// Returns a row for every quarter of a metre, from north -100 to 100.
+pub fn rows_of(all: [Ring]) -> List<Row> {
+  List.filled_by(801, i => row_at(all, F64(i - 400) / 4.0))
+}
+
+// A fit may lie in a dip between two rows, so this looks a centimetre to each side of the point.
+pub fn is_a_fit(all: [Ring], point: Point) -> Bool {
+  here = row_at(all, point.north)
+  here.floor.distance(point) < 0.001
+    and [-0.01, 0.01].all(aside => row_at(all, point.north + aside).cost > here.cost - 1e-12)
 }
 
 // The least-squares fits are the rows that are lower than those on each side.
