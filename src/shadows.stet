@@ -46,9 +46,17 @@ pub fn between(sea: Water, from: F64, to: F64, farthest: F64) -> List<Shadow> {
     darkness.overlaps(least.across, most.across)
   })
 
-  for band in likely {
-    flat = band.trace(column, fans.flattest_sine)
-    steep = band.trace(column, band.steepest_sine())
+  // Lighting what lies between each band's two ends first saves searching one band for places that
+  // the next plainly reaches. Rounding leaves slivers between them, which aren't worth a search.
+  ends = likely.map(
+    band => (band, band.trace(column, fans.flattest_sine), band.trace(column, band.steepest_sine()))
+  )
+  for (band, flat, steep) in ends {
+    for route in band.routes() { darkness.light_between(route, flat, steep) }
+  }
+
+  darkness.drop_slivers()
+  for (band, flat, steep) in ends {
     for first in band.routes() {
       var route = copy first
       while darkness.overlaps(route.bounds(flat, steep).0.across, farthest) {
@@ -59,7 +67,17 @@ pub fn between(sea: Water, from: F64, to: F64, farthest: F64) -> List<Shadow> {
     }
   }
 
-  darkness.shadows.filter(shadow => shadow.to - shadow.from >= darkness.resolution)
+  darkness.drop_slivers()
+  darkness.shadows
+}
+
+fn Darkness.drop_slivers(edit self) {
+  @shadows = @shadows.filter(shadow => shadow.to - shadow.from >= @resolution)
+}
+
+fn Darkness.light_between(edit self, route: Route, a: Legs, b: Legs) {
+  (one, other) = (route.span(a).across, route.span(b).across)
+  @light(min(one, other), max(one, other))
 }
 
 // Lights all that a route reaches. It reaches every distance between those of any two of its rays,
@@ -69,8 +87,7 @@ fn Darkness.sweep(edit self, column: Column, band: Band, route: Route, flat: Leg
   var pairs = Deque<(Legs, Legs)>()
   pairs.push_back((flat, steep))
   while pairs.pop_front() is some((a, b)) {
-    (one, other) = (route.span(a).across, route.span(b).across)
-    @light(min(one, other), max(one, other))
+    @light_between(route, a, b)
     (least, most) = route.bounds(a, b)
     if @overlaps(least.across + @resolution, most.across - @resolution) {
       middle = band.trace(column, (a.ray.sine + b.ray.sine) / 2.0)

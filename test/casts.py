@@ -23,7 +23,7 @@ def travel_time(speed, beacon, robot):
     return math.dist(beacon, robot) * slowness
 
 
-def dive(name, layers, count):
+def dive(name, layers, count, *options):
     speed = WATERS[name]
     robots = [(400 + i / 200, 300, round(20 + 200 * i / count, 3)) for i in range(count)]
     survey = {
@@ -38,7 +38,7 @@ def dive(name, layers, count):
             for robot in robots
         ],
     }
-    command = [os.environ["PROGRAM"], "--json", "-"]
+    command = [os.environ["PROGRAM"], "--json", *options, "-"]
     before = os.times().children_user  # Other scripts run beside this one, so the clock would mislead.
     output = subprocess.run(command, input=json.dumps(survey).encode(), stdout=subprocess.PIPE, check=True, timeout=45)
     assert os.times().children_user - before < 10, (name, layers)
@@ -51,3 +51,6 @@ def dive(name, layers, count):
 for name in WATERS:
     dive(name, 500, 4000)
     dive(name, 5000, 30)
+
+# This map is wide enough for over a thousand bands of rays to turn and come back up within it.
+dive("rising", 5000, 30, "--map-margin", "3000")
