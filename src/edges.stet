@@ -77,6 +77,17 @@ pub fn Edge.distance(self, point: Point) -> F64 {
   ((east * east + north * north).sqrt() - @radius).abs()
 }
 
+// Returns a point for every half radian that one of this edge's pieces turns through.
+pub fn Edge.points_along(self, piece: Piece) -> List<Point> {
+  var points = List<Point>(), angle = piece.from + 0.5
+  while angle < piece.to {
+    points.push(@point_at(angle))
+    angle += 0.5
+  }
+
+  points
+}
+
 // Returns the point on one of this edge's pieces that's nearest to another point.
 pub fn Edge.nearest_on(self, piece: Piece, point: Point) -> Point {
   angle = piece.from + (@angle_of(point) - piece.from).floor_mod(tau)

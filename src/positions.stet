@@ -179,13 +179,13 @@ fn with_mirror_images(
 }
 
 // A region may have several best fits, such as a position and a mirror image that's close by. The
-// corners are only there for those that the other starts miss.
+// corners and curves are only there for those that the other starts miss.
 fn fitted_places(all: [Ring], map: Regions, on_edges: [Place], tolerance: F64) -> List<Place> {
   crossings = of_each_pair(all, tolerance, (a, b) => rings.crossings(a, b, tolerance))
   corners = of_each_pair(all, tolerance, (a, b) => rings.corners(a, b, tolerance))
   descents = with_new(
     descents_from(on_edges.map(place => place.point) + crossings, map),
-    descents_from(corners, map),
+    descents_from(corners + map.on_long_curves(), map),
     descent => descent.ending(),
   )
 

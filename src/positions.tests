@@ -561,3 +561,14 @@ test "a second best fit stays, though the ridge beside it is only 20 cm away" {
   ])
   expect are_near(locate(all, 1.0), [at(0.153, 11.651), at(0.028, -4.595)], 0.01)
 }
+
+test "both best fits are found in a region that runs all the way round a beacon" {
+  all = rings_of([
+    (0.828, 1.382, 50.0, 50.988),
+    (2.707, 1.496, 50.0, 49.479),
+    (2.546, 2.677, 50.0, 49.468),
+    (1.417, 1.07, 0.0, 2.895),
+    (1.363, 1.639, 0.0, 3.031),
+  ])
+  expect are_near(locate(all, 1.0), [at(4.34, 1.62), at(-1.46, 1.97)], 0.05)
+}

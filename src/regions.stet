@@ -117,6 +117,11 @@ pub fn Regions.of_point(self, point: Point) -> Size? {
   @numbers[try nearest.first_where(at => @have_the_same_pings(point, @pieces[at].point))]
 }
 
+// Returns points along the pieces that curve a long way round, where a region may have no corners.
+pub fn Regions.on_long_curves(self) -> List<Point> {
+  @pieces.flat_map(piece => @edges[piece.edge].points_along(piece))
+}
+
 // Returns the point on a region's edge that's nearest to another point.
 pub fn Regions.nearest_in(self, region: Size, point: Point) -> Point? {
   var near = List<Point>()
