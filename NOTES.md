@@ -1,7 +1,7 @@
 # Notes
 
 ## Open questions about the spec
-- Should `--csv` have just one row for each fix? Its ticket gives a row one place, but a fix can have several positions, and rules 4 and 11 say that all are reported, even if the track rules them out. So each gets a row, with `ruled_out` as its `track` where that's so, and by rule 5 only one of a fix's rows has its pings. Fewer rows would need the owner to exempt the table from rules 4 and 11.
+None.
 
 ## Rules that must always hold
 1. A direct path never passes through the surface or the seabed.
@@ -18,6 +18,9 @@
 12. A survey without `top_speed` has no track, and its fixes' times change nothing in its report.
 13. With `--csv`, every fix is in the table, in the survey's order.
 14. The table never disagrees with the full report of the same survey, and the rules above hold of it too.
+15. Every best fit that the most beacons agree on is reported, and with beacons exactly in line so is each position's mirror image, unless it's within the tolerance of a reported position.
+16. In a region with a best fit, every position is a least-squares fit, or the nearby point standing in for one.
+17. No path, position or shadow is lost for speed.
 
 ## Other rules that a user would notice
 - The seabed is flat. It lies at the deepest sound speed, unless the survey puts it higher. A sill between a beacon and the robot isn't seen.
@@ -38,9 +41,12 @@
 - A ping that's quicker than the vertical path, by no more than the tolerance, is given that path. Its range is shortened in proportion to its time, so it's less than the difference in depth.
 - A fix may have several pings from one beacon. They have one vote between them, as do beacons that are within the tolerance of each other on the map. So a place's votes are the most beacons that agree on it and are all further apart than that.
 - A beacon's repeated pings break no tie. A place that suits only one of them ties with a separate place that suits them all, and the others are then inconsistent. A spare position is better than losing the true one.
-- A position is the least-squares fit, unless that misses a ping by more than the tolerance and a nearby point doesn't. The best fit is listed first: the one that the most pings agree with, and then the closest.
+- A best fit is a local least-squares minimum for the pings that agree on it, in one of their regions. Positions are listed by how many pings agree with them, and then by how closely. Mirror images that tie exactly may come in either order.
+- If a least-squares fit misses a ping by more than the tolerance, a nearby point that doesn't may stand in for it. That point is always on the slope down to that fit, or to its exact mirror image, and never on another fit's.
+- Beacons are exactly in line if those that agree on the position are within 1e-7 m of one line on the map, whatever their depths.
+- Where the fit is so flat that rounding can't tell which of several places is best, each is kept. That takes a robot in line with the beacons and kilometres beyond them, usually with a tolerance of centimetres.
 - A region is a connected patch on which the same pings agree. A patch isn't one if it borders on a patch that suits another ping as well, since the ping that it leaves out needn't be wrong.
-- Each region that the most beacons agree on has a position, even if they only agree a micrometre inside the tolerance. A region has several if it holds several best fits, and where no fit lands in one, its position is usually on its edge.
+- Each region that the most beacons agree on has a position, even if they only agree a micrometre inside the tolerance. A region has several if it holds several best fits, and where no fit or stand-in lands in one, its position is usually on its edge.
 - In a fix with no position, two pings whose rings can't meet are both inconsistent. Any other ping with a path is used, since it still gives a corrected range.
 - The reach only binds neighbours in a track, and the launch only binds its first position. So each step gets twice the tolerance anew, and closely timed fixes can follow a robot that's faster than `top_speed`.
 - If the launch can reach no position, the best track is empty: every position is ruled out, and every fix is lost.

@@ -72,7 +72,7 @@ The track has limits:
 
 ## The report
 - **A corrected range** is the straight line from the beacon to the robot. A ping has several if several paths take its time.
-- **The positions** are the places that the most beacons agree on, and at least two. All that tie are reported, unless they're within the tolerance of each other. So two beacons, or several in a line, give a position and its mirror image.
+- **The positions** are the places that the most beacons agree on, and at least two. All that tie are reported, unless they're within the tolerance of each other. So two beacons, or several in a line, give a position and its mirror image, and beacons that are nearly in line give each least-squares fit that they agree on.
 - **A ping** has no direct path if none takes its time. Otherwise it's used if it agrees with every position of its fix, and inconsistent if it doesn't. Three beacons that only agree in pairs are all inconsistent, since nothing says which is wrong. With a track, it only has to agree with the positions that aren't ruled out, and it's inconsistent if they all are.
 - **A disagreement** says how far a ping misses a position, or if there's no position, how far apart two pings' rings stay.
 - **The map** shows how many beacons have a direct path to each place, and the distances at which each has none. It's drawn at the robot's median depth, or at each `--map-depth`.
@@ -97,7 +97,27 @@ The track has limits:
 
 Names aren't altered, so a spreadsheet may take one such as `=1+1` for a formula, or `10:00` for a time. Import the `fix` column as text.
 
-[NOTES.md](NOTES.md) has the open questions and the finer rules.
+## Limits to know
+Of positions:
+- **A weak position looks like a firm one.** Beyond the end of a line of beacons, it can be over 100 m off with every range good to 1 m.
+- **With two beacons, an echo is `used`,** and moves the position with no disagreement.
+- **A close echo discredits the good ping.** One that's 2.5 m late can give two positions, and both of that beacon's pings are then inconsistent.
+- **A lone ping is `used`,** however wrong.
+- **Beacons within the tolerance of each other count as one,** so a wide tolerance can leave too few for a position.
+
+Of paths and maps:
+- **A robot and a beacon that are both on the seabed** have no direct path, if the speed rises with depth.
+- **The tolerance doesn't reach into a shadow.** A ping that's centimetres too long for its edge has no direct path.
+- **Thinning can hide a real shadow,** with the weak layer that casts it.
+- **The map can show good coverage where no position is possible,** as with three beacons on one mooring.
+- **The default map can hide the shadows that a dive met,** since it's only drawn at the median depth. Use `--map-depth`.
+
+Of the track and the table:
+- **A mistyped launch overrules good fixes,** which are lost until they're within its reach.
+- **Closely timed fixes escape `top_speed`,** since each step gets twice the tolerance anew.
+- **A fix named `=1+1`** goes into the table as it is, where a spreadsheet may run it.
+
+[NOTES.md](NOTES.md) has the finer rules.
 
 ## What's proved, checked and tested
 **Proved,** of the results before they're printed. [src/promises.stet](src/promises.stet) has most of these rules in full.
@@ -108,10 +128,10 @@ Names aren't altered, so a spreadsheet may take one such as `=1+1` for a formula
 - A disagreement gives each misfit that's past the tolerance, even at a ruled-out position, and no other. Which pings it names as agreeing on that position is only tested.
 - In a fix with no position, a ping is inconsistent exactly when the ring that its range draws on the map can't meet another ping's, at the survey's tolerance. Working out whether two rings meet is only tested.
 - A fix's positions are sought from all of its listed ranges. They're more than the tolerance apart, and each agrees with at least two beacons that are also that far apart.
-- The positions tie in how many beacons agree on them, and a best fit that was found is only dropped for another within the tolerance of it. Counting the beacons is only tested.
+- The positions tie in how many beacons agree on them, and merging the places that the search returns only drops one for another within the tolerance of it. Counting the beacons is only tested.
 - Each cell of the map counts the beacons whose listed shadows don't cover its center. Where the shadows lie is only tested.
 
-**It isn't proved that the search finds every position,** or the place that the most beacons agree on. So the rule that two separate positions are both reported is only tested, and [REVIEWS.md](REVIEWS.md) has a case that breaks it: near a line of beacons, a mirror image can be reported without the true position.
+**It isn't proved that the search finds every position,** or the place that the most beacons agree on. So it's only tested that two separate positions are both reported, that every best fit and exact mirror image is, and that a region with a best fit has no extra position.
 
 **Proved,** of the track. It never guesses: no best track takes a position that's ruled out, or any from a lost fix, and they all take the same one from a settled fix. It changes no position, path or disagreement, or their order. Without `top_speed`, no fix or position has any of the track's fields. The claims use the program's own formula for being within reach, which is only tested. It's also only tested that the track rules out and settles all that it could, that the estimates are right, and that the maps leave out what's ruled out.
 
@@ -119,21 +139,26 @@ Names aren't altered, so a spreadsheet may take one such as `=1+1` for a formula
 
 **Proved,** of thinning. It keeps the speeds at the surface and the seabed, and changes no speed or depth that it keeps. Each speed that it drops is within `thinning`, plus 1e-10 m/s for rounding, of the line between its kept neighbours. It's only tested that it keeps the right speeds and no more, that the depths between samples are as close, and that the survey uses the result.
 
-**Proved,** of single steps of the search for paths and shadows. Putting the steps together, picking out the water above, between and below the two depths, and tracing the rays are only tested.
-- The rays to be searched cover every angle, from the flattest ray that joins the beacon's depth to the robot's. A ray may turn back above or below them exactly where the water on that side is fast enough to turn it, and swing up and down exactly where both sides are.
+**Proved,** of single steps of the search for paths and shadows. Putting the steps together, picking out the water above, between and below the two depths, passing over the rays that can't take a ping's time or reach a shadow, and tracing the rays are only tested.
+- Before any are passed over, the rays cover every angle, from the flattest ray that joins the beacon's depth to the robot's. A ray may turn back above or below them exactly where the water on that side is fast enough to turn it, and swing up and down exactly where both sides are.
 - Merging paths invents none, and only drops one for another within 1 cm of its range. A ping is searched for with its own depths and time, and gets every path that the search returns.
 - A beacon's shadows are in order and don't overlap. Marking a stretch of distances as reached takes all of it out of them, and nothing else.
 
 **Checked on every search:** each path stays between the surface and the seabed, to the millimetre, and takes its ping's time, to 2 microseconds. If one didn't, the program would stop. It's proved that no listed path escapes these checks, with one exception: a ping that's early by no more than the tolerance is given the vertical path alone, which is checked to be vertical and in the water. Its range is proved to be shortened to the ping's time. The checks read the depths and the time that tracing gave, and don't trace the path again.
 
-**Tested:** the paths are compared with textbook formulas, and in generated water with a step-by-step integration of the ray equations, both ways: each path that's found arrives, and each ray that arrives is found. The shadows are compared with the paths. Positions are tried on generated beacons and noise, and against two models that look for a region with no position: at every half metre of a small map, and along the slivers near a line of beacons. Votes are compared with every choice of beacons. test/large.py follows a dive of 3000 fixes with late and lost pings, and test/crowded.py tries a fix with 200 pings and one with hundreds of paths. Thinning is compared with a model in exact arithmetic, and test/noisy.py follows a dive through eight noisy profiles, and gives each thinned one back. The track is compared with a model that lists every track, and test/day.py follows 40,000 fixes with echoes and missed pings, and compares their table with the JSON report. Reading the survey, laying out the map and the printing are only tested.
+**Tested:** the paths are compared with textbook formulas, and in generated water with a step-by-step integration of the ray equations, both ways: each path that's found arrives, and each ray that arrives is found. The shadows are compared with the paths. Rays from every band of generated casts are checked not to be passed over, and test/casts.py times dives through finely sampled ones. Positions are tried on generated beacons and noise, and against two models that look for a region with no position: at every half metre of a small map, and along the slivers near a line of beacons. A third lists the least-squares fits near such a line, to find missing and extra positions. Positions by exact lines are reflected in them, and test/echoes.py times dives with close echoes. Votes are compared with every choice of beacons. test/large.py follows a dive of 3000 fixes with late and lost pings, and test/crowded.py tries a fix with 200 pings and one with hundreds of paths. Thinning is compared with a model in exact arithmetic, and test/noisy.py follows a dive through eight noisy profiles, and gives each thinned one back. The track is compared with a model that lists every track, and test/day.py follows 40,000 fixes with echoes and missed pings, and compares their table with the JSON report. Reading the survey, laying out the map and the printing are only tested.
 
 The C code runs in the program's own process. Nothing is proved about it, and the proofs assume that it leaves the program's memory alone. They cover the runs that finish: it isn't proved that the program never stops early, or that a search ends.
 
 ## Speed
-The long dive's 18,000 pings take under half a second. A day's 40,000 fixes among three beacons took 3 to 4 s and 100 MB with a track, or up to 7 s if `top_speed` was far too low, and 400,000 took 40 s and 1 GB. The slowest day that was tried, a straight run at exactly `top_speed`, took 10 s. These take far longer:
-- **Many paths,** as in a sound channel. In one, a profile of 1000 noisy samples took 0.3 s a ping. On its axis, a fix among beacons 30 km apart took 2 s. At 100 km it took a minute and up to 370 MB, and two beacons gave 43,000 positions.
-- **Many pings in one fix.** Time grows with the cube of their number: 200 took 1.2 s, and 400 took 8 s.
+The long dive's 18,000 pings take under half a second. A day's 40,000 fixes among three beacons took 3 to 4 s and 100 MB with a track, or up to 7 s if `top_speed` was far too low, and 400,000 took 40 s and 1 GB. The slowest day that was tried, a straight run at exactly `top_speed`, took 10 s.
+
+A dive of 4000 fixes with close echoes on half of its pings took half a second. Through a smooth cast with a speed at every metre to 500 m, 4000 fixes took 2 s, or 6 s with the robot 400 m below the beacons, since time grows with the speeds between the two. With a speed every 0.1 m, 30 fixes took 0.2 s.
+
+These take far longer:
+- **A finely sampled cast at ranges of several kilometres,** where paths turn back many layers down. At 5 to 7 km, a fix took 0.01 s with a speed at every metre, and 0.5 s with one every 0.1 m. With the latter, a map 40 km wide took 5 to 8 s. `"thinning": 0.01` avoids this.
+- **Many paths,** as in a sound channel. In one, a profile of 1000 noisy samples took 0.3 s a ping. On its axis, a fix among beacons 30 km apart took 2 s. At 100 km it took a minute and up to 390 MB, and two beacons gave over 40,000 positions.
+- **Many pings in one fix.** Time grows with the cube of their number: 200 took 1.3 s, and 400 took 9 s.
 - **Dozens of beacons that are each within the tolerance of the next.** Counting their votes grows exponentially: a grid of 25 took 0.06 s a fix, and one of 49 took 16 s.
 - **Thinning a long, regular zigzag.** Time grows with the square of its speeds: 22,000 took 0.3 s, and 110,000 took 6 s. A million speeds with random noise took 0.3 s, and the most that a profile can have, 11 million, took 2 s and 1.5 GB.
 - **A sound channel only millimetres thick, or a map thousands of kilometres wide,** where a ray may swing millions of times.
