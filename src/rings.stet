@@ -1,5 +1,4 @@
 // The geometry of corrected ranges. At the robot's known depth, a range is a ring around a beacon.
-import arrays
 
 // A place on the map, in metres.
 pub data Point { east: F64, north: F64 }
@@ -123,12 +122,18 @@ pub fn crossings(a: Ring, b: Ring, tolerance: F64) -> List<Point> {
 }
 
 // A range's strip of the map is where it's the ping's nearest, and is within the tolerance. This
-// returns two radii for each, far enough inside it that rounding can't take a point out.
+// returns the inner and the outer radius of each.
 fn Ring.strips(self, tolerance: F64) -> List<[F64; 2]> {
-  List.filled_by(@ranges.size, i => arrays.map([-1, 1], side => {
-    halfway = @ranges.get(i + side).map(other => (other - @ranges[i]).abs() / 2.0) else tolerance
-    @circle(@ranges[i]).radius(F64(side) * (min(halfway, tolerance) - 1e-5))
-  }))
+  List.filled_by(@ranges.size, at => [
+    @strip_edge(at, -1, tolerance),
+    @strip_edge(at, 1, tolerance),
+  ])
+}
+
+// It's far enough inside the strip that rounding can't take a point out.
+fn Ring.strip_edge(self, at: Int, side: Int, tolerance: F64) -> F64 {
+  halfway = @ranges.get(at + side).map(other => (other - @ranges[at]).abs() / 2.0) else tolerance
+  @circle(@ranges[at]).radius(F64(side) * (min(halfway, tolerance) - 1e-5))
 }
 
 // Returns the corners of the patches where two pings' strips overlap, as more starting points. A
