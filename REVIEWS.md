@@ -1,5 +1,5 @@
 # Reviews
-All five bugs below have since been fixed, and their inputs are tests. The owner has accepted the thirteen limits, which README.md lists.
+All five bugs below have since been fixed, and have tests. The owner has accepted the thirteen limits, which README.md lists.
 
 ## 2027-01-08, of commit 63f03c1
 Two bugs were found. The program wasn't changed.
