@@ -37,7 +37,7 @@ A survey is a JSON file like [examples/fjord.json](examples/fjord.json), or `-` 
 | `top_speed` | Optional. The robot's top speed over the ground, from 0.01 to 100 m/s. It asks for a track. See below. |
 | `launch` | Optional, with `top_speed`. A known `time`, `east` and `north`, no later than the first fix. |
 | `beacons` | Each one's `name`, `east`, `north` and `depth`. |
-| `fixes` | For each place where the robot listened: a `name`, its `depth` and its `pings`. A ping has a `beacon` and a one-way time in `seconds`. A fix may have a `time`, from 0 to 10,000,000,000 seconds. With `top_speed`, each needs one, later than the one before. |
+| `fixes` | For each place where the robot listened: a `name`, its `depth` and its `pings`. A ping has a `beacon` and a one-way time in `seconds`, with no transponder delay. A fix may have a `time`, from 0 to 10,000,000,000 seconds. With `top_speed`, each needs one, later than the one before, and without it the times change nothing. |
 
 ### Thinning a noisy profile
 A measured profile has a few cm/s of noise, which casts shadows that the fjord doesn't have. Thin a finely sampled one, above all if the robot runs near the beacons' depth and good pings come out as inconsistent or lacking a direct path. **About five times the noise is a good amount,** such as `"thinning": 0.1` for 2 cm/s. But a real layer that's weaker than that amount can be lost with the noise, along with the shadows that it really casts.
@@ -71,9 +71,9 @@ The track has limits:
 - With only two beacons, a track ties with its mirror image, unless a launch tells them apart.
 
 ## The report
-- **A corrected range** is the straight line from the beacon to the robot. A ping has several if several paths take its time.
+- **A corrected range** is the straight line from the beacon to the robot. A ping has several if several paths take its time, since any of them may be the one that was heard.
 - **The positions** are the places that the most beacons agree on, and at least two. All that tie are reported, unless they're within the tolerance of each other. So two beacons, or several in a line, give a position and its mirror image, and beacons that are nearly in line give each least-squares fit that they agree on.
-- **A ping** has no direct path if none takes its time. Otherwise it's used if it agrees with every position of its fix, and inconsistent if it doesn't. Three beacons that only agree in pairs are all inconsistent, since nothing says which is wrong. With a track, it only has to agree with the positions that aren't ruled out, and it's inconsistent if they all are.
+- **A ping** has no direct path if none takes its time. Otherwise it's used if it agrees with every position of its fix, and inconsistent if it doesn't. Three beacons that only agree in pairs are all inconsistent, since nothing says which is wrong. In a fix with no position, it's used unless its ring on the map can't meet another ping's. With a track, it only has to agree with the positions that aren't ruled out, and it's inconsistent if they all are.
 - **A disagreement** says how far a ping misses a position, or if there's no position, how far apart two pings' rings stay.
 - **The map** shows how many beacons have a direct path to each place, and the distances at which each has none. It's drawn at the robot's median depth, or at each `--map-depth`.
 
@@ -106,6 +106,7 @@ Of positions:
 - **Beacons within the tolerance of each other count as one,** so a wide tolerance can leave too few for a position.
 
 Of paths and maps:
+- **The seabed is flat,** so a sill between a beacon and the robot isn't seen.
 - **A robot and a beacon that are both on the seabed** have no direct path, if the speed rises with depth.
 - **The tolerance doesn't reach into a shadow.** A ping that's centimetres too long for its edge has no direct path.
 - **Thinning can hide a real shadow,** with the weak layer that casts it.
