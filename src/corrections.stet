@@ -291,7 +291,7 @@ fn position_at(point: Point, heard: [Ring?]) -> Position {
 }
 
 fn Position.accepts(self, ping: Size, tolerance: F64) -> Bool {
-  @misfits.get(ping) is some(some(misfit)) and misfit.abs() <= tolerance
+  @misfits.get(ping) is some(some(misfit)) and rings.is_tolerated(misfit, tolerance)
 }
 
 fn at_positions(found: [Position], tolerance: F64) -> List<Disagreement> {

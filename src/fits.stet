@@ -12,7 +12,7 @@ pub fn fit(all: [Ring], start: Point, tolerance: F64) -> Point? {
   var weights = equal_weights(all), point = start
   for _ in 0..100 {
     point = descend(all, weights, point)
-    if all.all(ring => ring.misfit(point).abs() <= tolerance) { return point }
+    if all.all(ring => ring.agrees(point, tolerance)) { return point }
 
     // If even the least weighted mean is too large, no point near here can do.
     if cost(terms_at(point, all, weights), point) > tolerance * tolerance { return none }

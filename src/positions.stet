@@ -2,18 +2,7 @@
 import ./edges { Edge, Piece }
 import ./fits
 import ./regions { Regions }
-import ./rings { Point, Ring }
-
-// Two places that are within the tolerance of each other count as one.
-pub fn are_separate(a: Point, b: Point, tolerance: F64) -> Bool { a.distance(b) > tolerance }
-
-pub fn agrees(ring: Ring, point: Point, tolerance: F64) -> Bool {
-  claim if tolerance < F64.infinity() {
-    result == any range in ring.ranges { (range - ring.distance(point)).abs() <= tolerance }
-  }
-
-  ring.misfit(point).abs() <= tolerance
-}
+import ./rings { Point, Ring, are_separate }
 
 pub spec fn are_all_separate(points: [Point], tolerance: F64) -> Bool {
   every i in 0..points.size {
@@ -37,8 +26,8 @@ pub spec fn is_fixed_by_two(all: [Ring], point: Point, tolerance: F64) -> Bool {
   any a in all {
     any b in all {
       are_separate(a.center, b.center, tolerance)
-        and agrees(a, point, tolerance)
-        and agrees(b, point, tolerance)
+        and a.agrees(point, tolerance)
+        and b.agrees(point, tolerance)
     }
   }
 }
@@ -120,7 +109,7 @@ fn leaders(all: [Ring], outline: [Edge], tolerance: F64) -> Leaders {
       invariant best.equal_or_beat(pieces[..i], all, tolerance)
 
       // Pings are much quicker to count than votes.
-      if all.count(ring => agrees(ring, piece.point, tolerance)) < best.votes { continue }
+      if all.count(ring => ring.agrees(piece.point, tolerance)) < best.votes { continue }
       best.offer(piece, support(all, piece.point, tolerance))
     }
   }
@@ -261,7 +250,7 @@ fn Descent.stand_in(self, map: Regions, tolerance: F64) -> Place? {
 fn leads_to(fit: Point, point: Point, agreed: [Ring], tolerance: F64) -> Bool {
   end = fits.least_squares(agreed, point)
   image = rings.mirror_image(agreed, end) else end
-  agreed.any(ring => not agrees(ring, end, tolerance))
+  agreed.any(ring => not ring.agrees(end, tolerance))
     and not (are_separate(end, fit, tolerance) and are_separate(image, fit, tolerance))
 }
 
@@ -314,18 +303,18 @@ fn of_each_pair(
 // them, so that a beacon's echoes can't outvote the others.
 fn support(all: [Ring], point: Point, tolerance: F64) -> Int {
   claim if result >= 2 { is_fixed_by_two(all, point, tolerance) }
-  claim result <= all.count(ring => agrees(ring, point, tolerance))
+  claim result <= all.count(ring => ring.agrees(point, tolerance))
 
   var centers = List<Point>()
   for at, ring in all {
-    invariant centers.size <= all[..at].count(other => agrees(other, point, tolerance))
+    invariant centers.size <= all[..at].count(other => other.agrees(point, tolerance))
     invariant every center in centers {
       any other in all {
-        identical(center, other.center) and agrees(other, point, tolerance)
+        identical(center, other.center) and other.agrees(point, tolerance)
       }
     }
 
-    if agrees(ring, point, tolerance) { centers.push_unique(ring.center) }
+    if ring.agrees(point, tolerance) { centers.push_unique(ring.center) }
   }
 
   most_apart(centers.sorted_by(center => center.east), tolerance)
@@ -357,7 +346,7 @@ fn roughness(all: [Ring], point: Point, tolerance: F64) -> (Int, F64) {
   var left_out = 0, squares = 0.0
   for ring in all {
     misfit = ring.misfit(point)
-    if misfit.abs() <= tolerance { squares += misfit.powi(2) } else { left_out += 1 }
+    if rings.is_tolerated(misfit, tolerance) { squares += misfit.powi(2) } else { left_out += 1 }
   }
 
   (left_out, squares)

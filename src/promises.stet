@@ -2,9 +2,8 @@
 // and the report, apart from the code that they judge.
 import ./corrections { Disagreement, FixReport, PingReport, Position }
 import ./paths { Path }
-import ./positions { are_separate }
 import ./reach { Pace, Spot }
-import ./rings { Ring }
+import ./rings { Ring, are_separate }
 import ./survey { Beacon, Fix, Ping, Survey }
 import ./tracks { Stop, Verdict }
 import ./water { to_millimetre }

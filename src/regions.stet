@@ -84,7 +84,7 @@ pub fn Regions.mirror_image(self, point: Point) -> Point? {
 
 // Returns the rings that agree with a point.
 pub fn Regions.rings_at(self, point: Point) -> List<Ring> {
-  @all.filter(ring => ring.misfit(point).abs() <= @tolerance)
+  @all.filter(ring => ring.agrees(point, @tolerance))
 }
 
 spec fn joins_equals(joined: UnionFind, pings: [Int]) -> Bool {
@@ -95,16 +95,16 @@ spec fn joins_equals(joined: UnionFind, pings: [Int]) -> Bool {
 }
 
 fn pings_at(all: [Ring], point: Point, tolerance: F64) -> Int {
-  all.count(ring => ring.misfit(point).abs() <= tolerance)
+  all.count(ring => ring.agrees(point, tolerance))
 }
 
 // Whether each ping that agrees at one point agrees at the other.
 pub fn keeps_every_ping(all: [Ring], from: Point, to: Point, tolerance: F64) -> Bool {
-  all.all(ring => ring.misfit(to).abs() <= tolerance or ring.misfit(from).abs() > tolerance)
+  all.all(ring => ring.agrees(to, tolerance) or not ring.agrees(from, tolerance))
 }
 
 pub fn Regions.have_the_same_pings(self, a: Point, b: Point) -> Bool {
-  @all.all(ring => (ring.misfit(a).abs() <= @tolerance) == (ring.misfit(b).abs() <= @tolerance))
+  @all.all(ring => ring.agrees(a, @tolerance) == ring.agrees(b, @tolerance))
 }
 
 // Returns the region of one of the pieces, by its index.

@@ -12,6 +12,9 @@ pub fn Point.distance(self, other: Point) -> F64 {
   (@east - other.east).hypot(@north - other.north)
 }
 
+// Two places that are within the tolerance of each other count as one.
+pub fn are_separate(a: Point, b: Point, tolerance: F64) -> Bool { a.distance(b) > tolerance }
+
 // The straight line from the beacon to a robot at this point.
 pub fn Ring.distance(self, point: Point) -> F64 { slant(@center, @drop, point) }
 
@@ -30,6 +33,17 @@ pub fn Ring.misfit(self, point: Point) -> F64 {
   distance = @distance(point)
   @range_nearest(distance) - distance
 }
+
+// Whether the ping allows a robot at this point.
+pub fn Ring.agrees(self, point: Point, tolerance: F64) -> Bool {
+  claim if tolerance < F64.infinity() {
+    result == any range in @ranges { (range - @distance(point)).abs() <= tolerance }
+  }
+
+  is_tolerated(@misfit(point), tolerance)
+}
+
+pub fn is_tolerated(misfit: F64, tolerance: F64) -> Bool { misfit.abs() <= tolerance }
 
 fn Ring.range_nearest(self, distance: F64) -> F64 {
   claim any range in @ranges { identical(result, range) }
