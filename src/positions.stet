@@ -1,8 +1,9 @@
 // Finds every position that the most beacons agree on.
-import ./edges { Edge, Piece }
+import ./edges { Edge }
 import ./fits
 import ./regions { Regions }
 import ./rings { Point, Ring, are_separate }
+import ./votes { is_fixed_by_two, leaders, votes_at }
 
 pub spec fn are_all_separate(points: [Point], tolerance: F64) -> Bool {
   every i in 0..points.size {
@@ -22,22 +23,12 @@ spec fn stand_for(kept: [Point], points: [Point], tolerance: F64) -> Bool {
     }
 }
 
-pub spec fn is_fixed_by_two(all: [Ring], point: Point, tolerance: F64) -> Bool {
-  any a in all {
-    any b in all {
-      are_separate(a.center, b.center, tolerance)
-        and a.agrees(point, tolerance)
-        and b.agrees(point, tolerance)
-    }
-  }
-}
-
 // Returns the positions best fit first. There are none unless two separate beacons agree.
 pub fn locate(all: [Ring], tolerance: F64) -> List<Point> {
   claim are_all_separate(result, tolerance)
   claim every point in result { is_fixed_by_two(all, point, tolerance) }
   claim every point in result {
-    have_votes(result, support(all, point, tolerance), all, tolerance)
+    have_votes(result, votes_at(all, point, tolerance), all, tolerance)
   }
 
   claim outvote_the_edges(result, all, edges.of(all, tolerance), tolerance)
@@ -52,69 +43,17 @@ pub fn locate(all: [Ring], tolerance: F64) -> List<Point> {
 }
 
 spec fn have_votes(points: [Point], votes: Int, all: [Ring], tolerance: F64) -> Bool {
-  votes >= 2 and every point in points { support(all, point, tolerance) == votes }
+  votes >= 2 and every point in points { votes_at(all, point, tolerance) == votes }
 }
 
 // If two beacons agree on any piece of an edge, at least as many agree on the first of the points.
 spec fn outvote_the_edges(points: [Point], all: [Ring], outline: [Edge], tolerance: F64) -> Bool {
   every at in 0..outline.size {
     every piece in edges.pieces(outline, at) {
-      votes = support(all, piece.point, tolerance)
-      votes < 2 or (points.size > 0 and support(all, points[0], tolerance) >= votes)
+      votes = votes_at(all, piece.point, tolerance)
+      votes < 2 or (points.size > 0 and votes_at(all, points[0], tolerance) >= votes)
     }
   }
-}
-
-// The pieces with the most votes so far, and how many each has.
-type Leaders { pieces: List<Piece> = [], votes: Int = 2 }
-
-fn Leaders.offer(edit self, piece: Piece, votes: Int) {
-  if votes > @votes {
-    @pieces.clear()
-    @votes = votes
-  }
-
-  if votes == @votes { @pieces.push(piece) }
-}
-
-spec fn Leaders.are_counted_right(self, all: [Ring], tolerance: F64) -> Bool {
-  @votes >= 2
-    and (@pieces.size > 0 or @votes == 2)
-    and every piece in @pieces { support(all, piece.point, tolerance) == @votes }
-}
-
-// Each of the pieces has too few votes for a position, or no more than the leaders.
-spec fn Leaders.equal_or_beat(self, others: [Piece], all: [Ring], tolerance: F64) -> Bool {
-  every piece in others {
-    votes = support(all, piece.point, tolerance)
-    votes < 2 or (@pieces.size > 0 and votes <= @votes)
-  }
-}
-
-fn leaders(all: [Ring], outline: [Edge], tolerance: F64) -> Leaders {
-  claim result.are_counted_right(all, tolerance)
-  claim every at in 0..outline.size {
-    result.equal_or_beat(edges.pieces(outline, at), all, tolerance)
-  }
-
-  var best = Leaders {}
-  for at in 0..outline.size {
-    pieces = edges.pieces(outline, at)
-    for i, piece in pieces {
-      invariant best.are_counted_right(all, tolerance)
-      invariant every done in 0..at {
-        best.equal_or_beat(edges.pieces(outline, done), all, tolerance)
-      }
-
-      invariant best.equal_or_beat(pieces[..i], all, tolerance)
-
-      // Pings are much quicker to count than votes.
-      if all.count(ring => ring.agrees(piece.point, tolerance)) < best.votes { continue }
-      best.offer(piece, support(all, piece.point, tolerance))
-    }
-  }
-
-  best
 }
 
 type Place { point: Point, region: Size }
@@ -123,7 +62,7 @@ type Place { point: Point, region: Size }
 // times.
 fn best_fits(all: [Ring], tolerance: F64) -> List<Point> {
   claim every point in result {
-    have_votes(result, support(all, point, tolerance), all, tolerance)
+    have_votes(result, votes_at(all, point, tolerance), all, tolerance)
   }
 
   claim outvote_the_edges(result, all, edges.of(all, tolerance), tolerance)
@@ -136,17 +75,17 @@ fn best_fits(all: [Ring], tolerance: F64) -> List<Point> {
   prove any at in 0..best.pieces.size { map.of_piece(at) is not none }
   var on_edges = List<Place>()
   for at, piece in best.pieces {
-    invariant every place in on_edges { support(all, place.point, tolerance) == best.votes }
+    invariant every place in on_edges { votes_at(all, place.point, tolerance) == best.votes }
     invariant on_edges.size > 0 or every done in 0..at { map.of_piece(done) is none }
 
     if map.of_piece(at) is some(region) { on_edges.push(Place { point: piece.point, region }) }
   }
 
   fitted = fitted_places(all, map, on_edges, tolerance)
-    .filter(place => support(all, place.point, tolerance) == best.votes)
+    .filter(place => votes_at(all, place.point, tolerance) == best.votes)
   spares = on_edges.sorted_by(place => roughness(all, place.point, tolerance))
   points = with_spares(fitted, spares).map(place => place.point)
-  prove every point in points { support(all, point, tolerance) == best.votes }
+  prove every point in points { votes_at(all, point, tolerance) == best.votes }
   with_mirror_images(points, best.votes, all, map, tolerance)
 }
 
@@ -163,7 +102,7 @@ fn with_mirror_images(
 
   images = points
     .filter_map(point => map.mirror_image(point))
-    .filter(image => support(all, image, tolerance) == votes)
+    .filter(image => votes_at(all, image, tolerance) == votes)
   with_new(points, images, point => millimetres(point))
 }
 
@@ -297,48 +236,6 @@ fn of_each_pair(
   }
 
   found
-}
-
-// Counts the beacons that agree with a point. Pings from one place on the map have one vote between
-// them, so that a beacon's echoes can't outvote the others.
-fn support(all: [Ring], point: Point, tolerance: F64) -> Int {
-  claim if result >= 2 { is_fixed_by_two(all, point, tolerance) }
-  claim result <= all.count(ring => ring.agrees(point, tolerance))
-
-  var centers = List<Point>()
-  for at, ring in all {
-    invariant centers.size <= all[..at].count(other => other.agrees(point, tolerance))
-    invariant every center in centers {
-      any other in all {
-        identical(center, other.center) and other.agrees(point, tolerance)
-      }
-    }
-
-    if ring.agrees(point, tolerance) { centers.push_unique(ring.center) }
-  }
-
-  most_apart(centers.sorted_by(center => center.east), tolerance)
-}
-
-// Returns the most of these places that are all separate from each other. It's quickest if they're
-// in order across the map, since then it seldom has a choice to try.
-fn most_apart(places: [Point], tolerance: F64) -> Int {
-  claim 0 <= result <= places.size
-  claim if result >= 2 {
-    any a in places {
-      any b in places { are_separate(a, b, tolerance) }
-    }
-  }
-
-  first = places.first() else return 0
-  others = places[1..]
-  far = others.filter(place => are_separate(place, first, tolerance))
-  with_first = 1 + most_apart(far, tolerance)
-
-  // Leaving the first out only pays if that makes room for two of its neighbours.
-  near = others.filter(place => not are_separate(place, first, tolerance))
-  if not near.any(a => near.any(b => are_separate(a, b, tolerance))) { return with_first }
-  max(with_first, most_apart(others, tolerance))
 }
 
 // Orders the fits. One that leaves out a ping is worse, however closely it suits the others.
