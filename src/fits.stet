@@ -8,7 +8,7 @@ pub fn least_squares(all: [Ring], start: Point) -> Point { descend(all, equal_we
 //
 // That's the least-squares point, unless it misses a ring by too much. Then the rings that it
 // misses most get more weight, which moves it toward the smallest worst miss (Lawson's algorithm).
-pub fn fit(all: [Ring], start: Point, tolerance: F64) -> Point? {
+pub fn stand_in_near(all: [Ring], start: Point, tolerance: F64) -> Point? {
   var weights = equal_weights(all), point = start
   for _ in 0..100 {
     point = descend(all, weights, point)

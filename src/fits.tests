@@ -5,22 +5,26 @@ fn ring(east: F64, north: F64, ranges: [F64], drop: F64 = 0.0) -> Ring {
 test "a fit stays on the side where it started" {
   pair = [ring(0.0, 0.0, [50.0]), ring(60.0, 0.0, [50.0])]
   side = each(1.0, -1.0)
-  point = fit(pair, Point { east: each(-20.0, 30.0), north: side }, 1.0) else panic("they cross")
+  point = stand_in_near(pair, Point { east: each(-20.0, 30.0), north: side }, 1.0)
+    else panic("they cross")
   expect point.distance(Point { east: 30.0, north: 40.0 * side }) < 1e-4
 }
 
-test "a fit finds a point within the tolerance where least squares doesn't" {
+test "a stand-in is within the tolerance where least squares isn't" {
   // Least squares would be 1.35 m from the last ring.
   near = ring(0.0, 0.0, [49.1])
-  point = fit([near, near, near, ring(100.0, 0.0, [49.1])], Point { east: 40.0, north: 5.0 }, 1.0)
-    else panic("the middle is 0.9 m from each")
+  point = stand_in_near(
+    [near, near, near, ring(100.0, 0.0, [49.1])],
+    Point { east: 40.0, north: 5.0 },
+    1.0,
+  ) else panic("the middle is 0.9 m from each")
   expect point.east.is_near(50.0, 0.1)
-  expect fit([ring(0.0, 0.0, [48.9]), ring(100.0, 0.0, [48.9])], point, 1.0) is none
+  expect stand_in_near([ring(0.0, 0.0, [48.9]), ring(100.0, 0.0, [48.9])], point, 1.0) is none
 }
 
 test "a fit can start on a beacon" {
   pair = [ring(0.0, 0.0, [0.5]), ring(60.0, 0.0, [60.0])]
-  expect fit(pair, Point { east: 0.0, north: 0.0 }, 1.0) is not none
+  expect stand_in_near(pair, Point { east: 0.0, north: 0.0 }, 1.0) is not none
 }
 
 test "a fit that starts on the ridge between mirror images goes down to one of them" {

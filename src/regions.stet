@@ -8,8 +8,8 @@ import ./rings { Point, Ring }
 // `numbers` has each piece's region. Regions are known by numbers, which only serve to tell them
 // apart.
 pub type Regions {
-  all: [Ring],
-  tolerance: F64,
+  pub readonly all: [Ring],
+  pub readonly tolerance: F64,
   edges: [Edge],
   pieces: [Piece],
   numbers: List<Size?>,
@@ -18,6 +18,7 @@ pub type Regions {
 // The pieces are in order of edge and angle. With each there has to be every other on which its
 // pings agree.
 pub fn Regions.new(all: [Ring], tolerance: F64, outline: [Edge], pieces: [Piece]) -> Regions {
+  claim identical(result.all, all) and identical(result.tolerance, tolerance)
   claim if pieces.size > 0 {
     any at in 0..pieces.size { result.of_piece(at) is not none }
   }
@@ -63,6 +64,7 @@ pub fn Regions.new(all: [Ring], tolerance: F64, outline: [Edge], pieces: [Piece]
 
 // Gives a region and its exact mirror image one number, since what's found in one serves for both.
 pub fn Regions.with_mirror_images_joined(take self) -> Regions {
+  claim identical(result.all, @all) and identical(result.tolerance, @tolerance)
   claim result.numbers.size == @numbers.size
   claim every at in 0..@numbers.size { (result.of_piece(at) is none) == (@of_piece(at) is none) }
 
@@ -99,8 +101,12 @@ fn pings_at(all: [Ring], point: Point, tolerance: F64) -> Int {
 }
 
 // Whether each ping that agrees at one point agrees at the other.
-pub fn keeps_every_ping(all: [Ring], from: Point, to: Point, tolerance: F64) -> Bool {
+fn keeps_every_ping(all: [Ring], from: Point, to: Point, tolerance: F64) -> Bool {
   all.all(ring => ring.agrees(to, tolerance) or not ring.agrees(from, tolerance))
+}
+
+pub fn Regions.keeps_every_ping(self, from: Point, to: Point) -> Bool {
+  keeps_every_ping(@all, from, to, @tolerance)
 }
 
 pub fn Regions.have_the_same_pings(self, a: Point, b: Point) -> Bool {

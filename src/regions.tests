@@ -10,9 +10,9 @@ fn regions_of(all: [Ring], places: [(F64, F64)]) -> (List<Size?>, Int) {
     pieces.append(edges.pieces(outline, at).filter(piece => pings_at(all, piece.point, 1.0) >= 2))
   }
 
-  map = Regions(all, 1.0, outline, pieces)
-  numbers = List.filled_by(pieces.size, at => map.of_piece(at)).filter_map(region => region)
-  (places.map(((east, north)) => map.of_point(Point { east, north })), Set.of(numbers).size)
+  regions = Regions(all, 1.0, outline, pieces)
+  numbers = List.filled_by(pieces.size, at => regions.of_piece(at)).filter_map(region => region)
+  (places.map(((east, north)) => regions.of_point(Point { east, north })), Set.of(numbers).size)
 }
 
 test "mirror images are one region exactly when the rings agree between them" {
@@ -59,11 +59,11 @@ test "a region's nearest point is on a side, or else at a corner" {
   all = [ring(0.0, 49.0), ring(60.0, 49.0)]
   outline = edges.of(all, 1.0)
   pieces = List.filled_by(outline.size, at => edges.pieces(outline, at)).flatten()
-  map = Regions(all, 1.0, outline, pieces)
-  north = map.of_point(Point { east: 30.0, north: 38.7 }) else panic("the rings cross there")
+  regions = Regions(all, 1.0, outline, pieces)
+  north = regions.of_point(Point { east: 30.0, north: 38.7 }) else panic("the rings cross there")
   (from, to) = each(
     (Point { east: 30.0, north: 90.0 }, Point { east: 30.0, north: 40.0 }),
     (Point { east: 62.0, north: 78.46 }, Point { east: 31.0, north: 39.23 }),
   )
-  expect map.nearest_in(north, from) is some(point) and point.distance(to) < 0.001
+  expect regions.nearest_in(north, from) is some(point) and point.distance(to) < 0.001
 }

@@ -12,6 +12,14 @@ pub fn Point.distance(self, other: Point) -> F64 {
   (@east - other.east).hypot(@north - other.north)
 }
 
+// Places that only differ by rounding nearly always have the same one of these.
+pub fn Point.to_millimetres(self) -> (Int, Int) {
+  (
+    (1000.0 * @east).round().to_int() else panic("a fit is within range of a beacon"),
+    (1000.0 * @north).round().to_int() else panic("a fit is within range of a beacon"),
+  )
+}
+
 // Two places that are within the tolerance of each other count as one.
 pub fn are_separate(a: Point, b: Point, tolerance: F64) -> Bool { a.distance(b) > tolerance }
 
