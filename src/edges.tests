@@ -1,13 +1,11 @@
-fn ring(east: F64, north: F64, range: F64, drop: F64 = 0.0) -> Ring {
-  Ring { center: Point { east, north }, drop, ranges: [range] }
-}
+import ./sample_rings { ring }
 
 fn all_pieces(edges: [Edge]) -> List<Piece> {
   List.filled_by(edges.size, at => pieces(edges, at)).flat_map(of_one => of_one)
 }
 
 test "a ping's edges are just inside the tolerance, even far from the origin" {
-  heard = ring(each(0.0, 9e6), 7e6, each(50.0, 2e5), 14.0)
+  heard = ring(each(0.0, 9e6), 7e6, [each(50.0, 2e5)], 14.0)
   edges = of([heard], 2.0)
   for at in 0..2 {
     expect pieces(edges, at).size == 2
@@ -16,13 +14,13 @@ test "a ping's edges are just inside the tolerance, even far from the origin" {
 }
 
 test "a ring that's wholly within the tolerance of another has a piece that both allow" {
-  (disc, small) = (ring(0.0, 0.0, 100.0, 100.0), ring(5.0, 0.0, 3.0))
+  (disc, small) = (ring(0.0, 0.0, [100.0], 100.0), ring(5.0, 0.0, [3.0]))
   expect all_pieces(of(each([disc, small], [small, disc]), 1.0))
     .any(piece => [disc, small].all(heard => heard.misfit(piece.point).abs() <= 1.0))
 }
 
 test "a ping that's repeated exactly adds no edges" {
-  heard = ring(0.0, 0.0, 50.0)
+  heard = ring(0.0, 0.0, [50.0])
   expect of([heard, heard, heard], 1.0) == of([heard], 1.0)
 }
 
@@ -33,7 +31,7 @@ test "pieces meet at their corners, and the same pings agree all along each" (
 ) {
   // Uneven scales keep the edges from just touching.
   all = drawn.map(((east, north, range)) => {
-    ring(1.013 * F64(east), 0.971 * F64(north), 2.5 + F64(range), 3.0)
+    ring(1.013 * F64(east), 0.971 * F64(north), [2.5 + F64(range)], 3.0)
   })
 
   edges = of(all, 1.1)

@@ -1,6 +1,4 @@
-fn ring(east: F64, north: F64, ranges: [F64], drop: F64 = 0.0) -> Ring {
-  Ring { center: Point { east, north }, drop, ranges }
-}
+import ./sample_rings { ring }
 
 test "a fit stays on the side where it started" {
   pair = [ring(0.0, 0.0, [50.0]), ring(60.0, 0.0, [50.0])]

@@ -1,12 +1,6 @@
 import random { Rng }
+import ./sample_rings { at, heard, ring }
 import ./valleys { by_a_line, downhill_from, fits_among, is_a_fit, rows_of, with_round_numbers }
-
-fn at(east: F64, north: F64) -> Point { Point { east, north } }
-
-// The ring of a beacon that's 60 m deeper than the robot, with a range that's `error` too long.
-fn heard(center: Point, robot: Point, error: F64 = 0.0) -> Ring {
-  Ring { center, drop: 60.0, ranges: [center.distance(robot).hypot(60.0) + error] }
-}
 
 fn are_near(found: [Point], expected: [Point], within: F64 = 0.001) -> Bool {
   found.size == expected.size
@@ -93,69 +87,60 @@ test "there's no position without two separate beacons that agree" {
   expect locate([one, heard(corners[1], robot, -5.0)], 1.0).is_empty()
 }
 
-// Each ring is a beacon's east, north and drop, and a range.
-fn rings_of(listed: [(F64, F64, F64, F64)]) -> List<Ring> {
-  listed.map(((east, north, drop, range)) => Ring {
-    center: at(east, north),
-    drop,
-    ranges: [range],
-  })
-}
-
 fn worst_miss(all: [Ring], point: Point) -> F64 {
   all.map(ring => ring.misfit(point).abs()).max() else panic("there's a ring")
 }
 
 test "a beacon's echoes don't crowd out the only other beacon" {
-  all = rings_of([
-    (20.0, -280.0, 10.0, 20.669),
-    (300.0, 200.0, 10.0, 575.862),
-    (300.0, 200.0, 10.0, 575.325),
-    (300.0, 200.0, 10.0, 576.082),
-  ])
+  all = [
+    ring(20.0, -280.0, [20.669], drop: 10.0),
+    ring(300.0, 200.0, [575.862], drop: 10.0),
+    ring(300.0, 200.0, [575.325], drop: 10.0),
+    ring(300.0, 200.0, [576.082], drop: 10.0),
+  ]
   [point] = locate(all, 1.0) else panic("the first ring all but touches the third")
   expect worst_miss([all[0], all[2]], point) <= 1.0
 }
 
 test "a bad ping doesn't hide two rings that all but touch, one inside the other" {
-  all = rings_of([
-    (400.0, 0.361, 10.0, 697.181),
-    (200.0, -0.05, 10.0, 490.814),
-    (180.0, 0.843, 30.0, 469.78),
-  ])
+  all = [
+    ring(400.0, 0.361, [697.181], drop: 10.0),
+    ring(200.0, -0.05, [490.814], drop: 10.0),
+    ring(180.0, 0.843, [469.78], drop: 30.0),
+  ]
   found = locate(all, 1.0)
   expect not found.is_empty() and found.all(point => worst_miss(all[1..], point) <= 1.0)
 }
 
 test "three rings that only agree at the edge of the tolerance outvote each pair" {
-  all = rings_of([
-    (-60.0, 400.0, 70.0, 458.267),
-    (-320.0, 280.0, 30.0, 579.237),
-    (240.0, 0.0, 70.0, 92.954),
-  ])
+  all = [
+    ring(-60.0, 400.0, [458.267], drop: 70.0),
+    ring(-320.0, 280.0, [579.237], drop: 30.0),
+    ring(240.0, 0.0, [92.954], drop: 70.0),
+  ]
   found = locate(all, 5.0)
   expect are_near(found, [at(198.6, 33.5), at(189.4, 16.7)], 0.5)
   expect found.all(point => worst_miss(all, point) <= 5.0)
 }
 
 test "a second place that every beacon allows is reported, though it fits worse" {
-  all = rings_of([
-    (-160.0, -320.0, 10.0, 17.174),
-    (-80.0, 280.0, 30.0, 605.915),
-    (-80.0, 60.0, 30.0, 388.01),
-    (-180.0, -100.0, 10.0, 226.83),
-  ])
+  all = [
+    ring(-160.0, -320.0, [17.174], drop: 10.0),
+    ring(-80.0, 280.0, [605.915], drop: 30.0),
+    ring(-80.0, 60.0, [388.01], drop: 30.0),
+    ring(-180.0, -100.0, [226.83], drop: 10.0),
+  ]
   [best, other] = locate(all, 5.0) else panic("there's one on each side of the first beacon")
   expect best.distance(at(-145.48, -322.26)) < 0.01
   expect other.east < -165.0 and worst_miss(all, other) <= 5.0
 }
 
 test "a small region is reported, though a larger one runs almost up to it" {
-  all = rings_of([
-    (-500.0, -3.0, 60.0, 504.55),
-    (600.0, -16.0, 60.0, 604.15),
-    (600.0, 9.0, 60.0, 602.89),
-  ])
+  all = [
+    ring(-500.0, -3.0, [504.55], drop: 60.0),
+    ring(600.0, -16.0, [604.15], drop: 60.0),
+    ring(600.0, 9.0, [602.89], drop: 60.0),
+  ]
   expect worst_miss(all, at(-0.17, -20.0)) < 1.0
   [north, south] = locate(all, 1.0) else panic("there's one on each side of the beacons")
   expect north.distance(at(0.24, 24.43)) < 0.01
@@ -163,23 +148,23 @@ test "a small region is reported, though a larger one runs almost up to it" {
 }
 
 test "a good ping isn't left out by a second position at the end of a region" {
-  all = rings_of([
-    (143.4, -0.4, 5.0, 2248.302),
-    (58.2, 1.6, 5.0, 2332.752),
-    (-489.1, -1.3, 40.0, 2881.224),
-    (58.2, 1.6, 5.0, 2332.097),
-  ])
+  all: List<Ring> = [
+    ring(143.4, -0.4, [2248.302], drop: 5.0),
+    ring(58.2, 1.6, [2332.752], drop: 5.0),
+    ring(-489.1, -1.3, [2881.224], drop: 40.0),
+    ring(58.2, 1.6, [2332.097], drop: 5.0),
+  ]
   found = locate(each(all, all.reversed()), 5.0)
   expect not found.is_empty() and found.all(point => worst_miss(all, point) <= 5.0)
 }
 
 test "an echo doesn't draw a position over to its mirror image" {
-  all = rings_of([
-    (-240.0, -0.146, 10.0, 456.228),
-    (-240.0, -0.146, 10.0, 456.651),
-    (-180.0, 0.031, 30.0, 397.203),
-    (-180.0, 0.031, 30.0, 397.635),
-  ])
+  all = [
+    ring(-240.0, -0.146, [456.228], drop: 10.0),
+    ring(-240.0, -0.146, [456.651], drop: 10.0),
+    ring(-180.0, 0.031, [397.203], drop: 30.0),
+    ring(-180.0, 0.031, [397.635], drop: 30.0),
+  ]
   found = locate(all, 0.1)
   expect found.size == 4 and found.any(point => worst_miss([all[0], all[2]], point) <= 0.1)
 }
@@ -201,13 +186,21 @@ test "a fit that suits every ping is preferred to a closer one that leaves out a
 }
 
 test "a fit in a flat valley gives no position on its way to the bottom" {
-  all = rings_of([(0.0, 0.0, 60.0, 603.0), (100.0, 0.0, 60.0, 504.34), (200.0, 0.0, 60.0, 404.61)])
+  all = [
+    ring(0.0, 0.0, [603.0], drop: 60.0),
+    ring(100.0, 0.0, [504.34], drop: 60.0),
+    ring(200.0, 0.0, [404.61], drop: 60.0),
+  ]
   expect are_near(locate(all, 1.0), [at(600.2, 9.78), at(600.2, -9.78)], 0.01)
 }
 
 test "a wide patch that the beacons agree on is still one position" {
   // The robot is all but straight above the second beacon, whose ring is then a disc.
-  all = rings_of([(0.0, 0.0, 0.0, 300.0), (300.0, 0.0, 100.0, 100.0), (600.0, 9.0, 0.0, 300.0)])
+  all = [
+    ring(0.0, 0.0, [300.0], drop: 0.0),
+    ring(300.0, 0.0, [100.0], drop: 100.0),
+    ring(600.0, 9.0, [300.0], drop: 0.0),
+  ]
   expect locate(all, 1.0).size == 1
 }
 
@@ -444,13 +437,13 @@ test "every best fit has a position, whichever of their close paths the pings to
 }
 
 test "a position has its mirror image across a line of beacons at very different depths" {
-  all = rings_of([
-    (0.0, 0.0, 5.0, 696.156),
-    (128.0, 0.0, 200.0, 848.514),
-    (318.0, 0.0, 200.0, 1034.717),
-    (382.0, 0.0, 200.0, 1097.62),
-    (485.0, 0.0, 200.0, 1197.34),
-  ])
+  all = [
+    ring(0.0, 0.0, [696.156], drop: 5.0),
+    ring(128.0, 0.0, [848.514], drop: 200.0),
+    ring(318.0, 0.0, [1034.717], drop: 200.0),
+    ring(382.0, 0.0, [1097.62], drop: 200.0),
+    ring(485.0, 0.0, [1197.34], drop: 200.0),
+  ]
   found = locate(all, 1.0)
   expect found.size > 1 and are_near(found, found.map(point => at(point.east, -point.north)))
 }
@@ -513,44 +506,44 @@ test "in a region with a best fit, each position is a fit or stands in for one" 
 }
 
 test "a fit that misses a ping has no stand-in on the slope of another, 90 m away" {
-  all = rings_of([
-    (0.1, -0.29, 10.0, 684.09),
-    (87.93, 30.31, 0.0, 775.36),
-    (239.92, 80.31, 10.0, 937.08),
-    (492.01, 165.18, 10.0, 1201.38),
-  ])
+  all = [
+    ring(0.1, -0.29, [684.09], drop: 10.0),
+    ring(87.93, 30.31, [775.36], drop: 0.0),
+    ring(239.92, 80.31, [937.08], drop: 10.0),
+    ring(492.01, 165.18, [1201.38], drop: 10.0),
+  ]
   expect are_near(locate(all, 1.0), [at(-664.077, -162.544)])
 }
 
 test "a fit that misses a ping by a centimetre keeps its own stand-in" {
-  all = rings_of([
-    (0.34, -0.31, 200.0, 434.79),
-    (111.83, 122.68, 5.0, 551.15),
-    (334.69, 368.76, 5.0, 884.6),
-    (454.75, 500.18, 5.0, 1061.03),
-    (624.73, 687.57, 200.0, 1329.57),
-  ])
+  all = [
+    ring(0.34, -0.31, [434.79], drop: 200.0),
+    ring(111.83, 122.68, [551.15], drop: 5.0),
+    ring(334.69, 368.76, [884.6], drop: 5.0),
+    ring(454.75, 500.18, [1061.03], drop: 5.0),
+    ring(624.73, 687.57, [1329.57], drop: 200.0),
+  ]
   fit = at(-271.836, -273.763)
   expect worst_miss(all, fit) > 1.0 and locate(all, 1.0)[0].distance(fit) < 0.1
 }
 
 test "a second best fit stays, though the ridge beside it is only 20 cm away" {
-  all = rings_of([
-    (254.27951, 0.525133, 0.0, 254.190172),
-    (471.487752, -0.56239, 25.0, 472.743263),
-    (650.206569, -0.747419, 50.0, 651.756441),
-    (859.615382, 0.386616, 25.0, 859.827506),
-  ])
+  all = [
+    ring(254.27951, 0.525133, [254.190172], drop: 0.0),
+    ring(471.487752, -0.56239, [472.743263], drop: 25.0),
+    ring(650.206569, -0.747419, [651.756441], drop: 50.0),
+    ring(859.615382, 0.386616, [859.827506], drop: 25.0),
+  ]
   expect are_near(locate(all, 1.0), [at(0.153, 11.651), at(0.028, -4.595)], 0.01)
 }
 
 test "both best fits are found in a region that runs all the way round a beacon" {
-  all = rings_of([
-    (0.828, 1.382, 50.0, 50.988),
-    (2.707, 1.496, 50.0, 49.479),
-    (2.546, 2.677, 50.0, 49.468),
-    (1.417, 1.07, 0.0, 2.895),
-    (1.363, 1.639, 0.0, 3.031),
-  ])
+  all = [
+    ring(0.828, 1.382, [50.988], drop: 50.0),
+    ring(2.707, 1.496, [49.479], drop: 50.0),
+    ring(2.546, 2.677, [49.468], drop: 50.0),
+    ring(1.417, 1.07, [2.895], drop: 0.0),
+    ring(1.363, 1.639, [3.031], drop: 0.0),
+  ]
   expect are_near(locate(all, 1.0), [at(4.34, 1.62), at(-1.46, 1.97)], 0.05)
 }

@@ -1,6 +1,4 @@
-fn ring(east: F64, north: F64, ranges: [F64], drop: F64 = 0.0) -> Ring {
-  Ring { center: Point { east, north }, drop, ranges }
-}
+import ./sample_rings { ring }
 
 test "a misfit is measured along the slant, from the nearest range" {
   point = Point { east: 30.0, north: 0.0 }

@@ -1,10 +1,11 @@
+import ./sample_rings { at, heard }
+
 type Close = Int where 0 <= it <= 4
 
 test "a place has a vote for each of the most beacons that are all apart, in any order" (
   beacons: [(Close, Close); 6],
 ) {
-  centers =
-    beacons.map(((east, north)) => Point { east: 0.45 * F64(east), north: 0.45 * F64(north) })
+  centers = beacons.map(((east, north)) => at(0.45 * F64(east), 0.45 * F64(north)))
   var most = 0
   for choice in 0..64 {
     chosen = [0, 1, 2, 3, 4, 5].filter(i => (choice >> i) % 2 == 1)
@@ -13,12 +14,6 @@ test "a place has a vote for each of the most beacons that are all apart, in any
     }
   }
 
-  robot = Point { east: 30.0, north: 60.0 }
-  all = centers.map(center => Ring {
-    center,
-    drop: 60.0,
-    ranges: [center.distance(robot).hypot(60.0)],
-  })
-
-  expect votes_at(all, robot, 1.0) == most
+  robot = at(30.0, 60.0)
+  expect votes_at(centers.map(center => heard(center, robot)), robot, 1.0) == most
 }
