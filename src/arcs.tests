@@ -1,6 +1,6 @@
 // These tests call the real C code.
 import math { pi }
-import ./marching { march }
+import ./models/marching { march }
 import ./waters { samples_of }
 
 fn cross(ray: Ray, samples: [Sample]) -> Span { Arcs.trace(ray, samples, [], []).between }

@@ -1,4 +1,4 @@
-import ./marching { march }
+import ./models/marching { march }
 import ./waters { samples_of }
 
 // Fixes at 20 m, 10 s apart. Beacons A to D stand at 100 m, on the corners of a square.

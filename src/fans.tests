@@ -1,4 +1,4 @@
-import ./marching { march }
+import ./models/marching { march }
 import ./waters { channel, water_of }
 
 test "a new band begins wherever a turn moves to another layer or leaves the water" {

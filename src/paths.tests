@@ -1,4 +1,4 @@
-import ./marching { march }
+import ./models/marching { march }
 import ./waters { DepthStep, SpeedStep, channel, depth_at, fjord, layered, water_of }
 
 test "in uniform water the range is the speed times the time" {

@@ -1,6 +1,10 @@
-import random { Rng }
+import random
+import ./models/grid { beacons_within, middle_of, regions_around }
+import ./models/slivers { almost_in_line, is_row_allowed, share_a_sliver }
 import ./sample_rings { at, heard, ring }
-import ./valleys { by_a_line, downhill_from, fits_among, is_a_fit, rows_of, with_round_numbers }
+import ./models/valleys {
+  by_a_line, downhill_from, fits_among, is_a_fit, rows_of, with_round_numbers,
+}
 
 fn are_near(found: [Point], expected: [Point], within: F64 = 0.001) -> Bool {
   found.size == expected.size
@@ -251,41 +255,6 @@ test "two pings give the places where their rings cross, or else one on their li
   expect 1 <= found.size <= 2 and found.all(point => point.north.abs().is_near(aside, 0.5))
 }
 
-// A plain model of rule 4, which looks at every half metre of a small map and fits nothing.
-type Cell = (Int, Int)
-
-fn middle_of(cell: Cell) -> Point { at(F64(cell.0) / 2.0, F64(cell.1) / 2.0) }
-
-fn beacons_within(all: [Ring], point: Point, tolerance: F64) -> Int {
-  var beacons = List<Point>()
-  for ring in all {
-    distance =
-      (point.east - ring.center.east).hypot(point.north - ring.center.north).hypot(ring.drop)
-    if ring.ranges.any(range => (range - distance).abs() <= tolerance) {
-      beacons.push_unique(ring.center)
-    }
-  }
-
-  beacons.size
-}
-
-// The cells that a robot could drift to from these points, while this many beacons nearly agree.
-fn regions_around(points: [Point], all: [Ring], votes: Int, cells: [Cell]) -> Set<Cell> {
-  var pending = cells.filter(cell => points.any(point => point.distance(middle_of(cell)) <= 1.5))
-  var reached = Set.of(pending)
-  while pending.pop() is some((column, row)) {
-    for step in 0..9 {
-      next = (column + step % 3 - 1, row + step / 3 - 1)
-      if not reached.has(next) and beacons_within(all, middle_of(next), 1.5) >= votes {
-        reached.add(next)
-        pending.push(next)
-      }
-    }
-  }
-
-  reached
-}
-
 type Near = Int where -3 <= it <= 3
 type Beacon = Int where 0 <= it <= 3
 type Decimetres = Int where 0 <= it <= 100
@@ -312,40 +281,6 @@ test "whatever is heard, each region that the most beacons agree on has a positi
     expect here <= votes
     if here == votes and votes >= 2 { expect reached.has(cell) }
   }
-}
-
-// Good pings for a robot that's between some beacons and almost in line with them. Its regions are
-// then long slivers that run north and south, and nearly touch.
-fn almost_in_line(edit rng: Rng, pings_each: Int) -> List<Ring> {
-  robot = at(0.0, 60.0 * rng.float() - 30.0)
-  var all = List<Ring>()
-  for i in 0..rng.between(3, 5) {
-    side = if i % 2 == 0 { 1.0 } else { -1.0 }
-    center = at(side * 150.0 * (F64(i + 1) + rng.float()), 40.0 * rng.float() - 20.0)
-    for _ in 0..pings_each {
-      error = (1.98 * rng.float() - 0.99).cbrt()  // Most are near the edge of the tolerance.
-      all.push(heard(center, robot, error))
-    }
-  }
-
-  all
-}
-
-// Whether every ping agrees on some place between those beacons that's this far north.
-fn is_row_allowed(all: [Ring], north: F64, tolerance: F64) -> Bool {
-  var west = -1000.0, east = 1000.0
-  for ring in all {
-    aside = (north - ring.center.north).hypot(ring.drop)
-    ends = [-tolerance, tolerance].map(more => {
-      along = ((ring.ranges[0] + more).powi(2) - aside.powi(2)).sqrt()
-      ring.center.east - along.copysign(ring.center.east)
-    })
-
-    west = max(west, min(ends[0], ends[1]))
-    east = min(east, max(ends[0], ends[1]))
-  }
-
-  west <= east
 }
 
 test "each sliver that every ping allows has a position, however near the next" (seed: u32) {
@@ -471,13 +406,6 @@ test "with beacons exactly in line, every position has its mirror image" (seed: 
       expect found.any(other => other.distance(image) <= 1.0)
     }
   }
-}
-
-// Whether every ping agrees somewhere on each of many rows from one place to another.
-fn share_a_sliver(all: [Ring], a: Point, b: Point) -> Bool {
-  List
-    .filled_by(1000, i => a.north + (b.north - a.north) * F64(i) / 1000.0)
-    .all(north => is_row_allowed(all, north, 1.0))
 }
 
 test "in a region with a best fit, each position is a fit or stands in for one" (seed: u32) {

@@ -1,4 +1,4 @@
-import ./marching { march }
+import ./models/marching { march }
 import ./paths
 import ./waters { DepthStep, SpeedStep, channel, depth_at, fjord, layered, water_of }
 

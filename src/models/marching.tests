@@ -1,6 +1,6 @@
 // A slow, plain model of sound in water: it integrates the ray equations in small steps of time.
 // It shares no formula with arcs.c.
-import ./water { Sample }
+import ../water { Sample }
 
 // The angle is in radians, and is positive when the ray is heading down.
 pub data Point { across: F64 = 0.0, length: F64 = 0.0, depth: F64, angle: F64 }

@@ -2,7 +2,7 @@
 // well to its east or west, so the cost has one valley, which runs north and south. The model finds
 // its floor in every row of the map, and so has no start to miss a fit from.
 import random { Rng }
-import ./rings { Point, Ring }
+import ../rings { Point, Ring }
 
 // Good pings from beacons that are at most `scatter` metres to either side of north 0.
 pub fn by_a_line(edit rng: Rng, scatter: F64) -> List<Ring> {
