@@ -1,35 +1,26 @@
 import ./models/marching { march }
+import ./sample_surveys { fix_json, square, survey_of }
 import ./waters { samples_of }
 
+// The speed rises by 0.2 m/s for each metre down to a seabed at 120 m.
+const rising: List<(F64, F64)> = [(0.0, 1450.0), (120.0, 1474.0)]
+
 // Fixes at 20 m, 10 s apart. Beacons A to D stand at 100 m, on the corners of a square.
-fn dive_in(profile: Str, side: F64, heard: [List<Ping>], settings: Str) -> List<FixReport> {
+fn correct_dive(
+  heard: [List<Ping>],
+  settings: Str,
+  profile: [(F64, F64)] = rising,
+  side: F64 = 400.0,
+) -> List<FixReport> {
   fixes = List.filled_by(heard.size, i => {
-    listed =
-      heard[i].map(ping => `{"beacon": "` + ping.beacon + `", "seconds": ` + "{ping.seconds}}")
-    `{"name": "x", "depth": 20, "pings": [` + listed.join(", ") + `], "time": ` + "{10 * i}}"
+    fix_json("x", 10.0 * F64(i), 20.0, heard[i].map(ping => (ping.beacon[..], F64(ping.seconds))))
   })
 
-  site = survey.parse("""
-    \{"profile": [{profile}], {settings},
-     "beacons": [\{"name": "A", "east": 0, "north": 0, "depth": 100},
-                 \{"name": "B", "east": {side}, "north": 0, "depth": 100},
-                 \{"name": "C", "east": 0, "north": {side}, "depth": 100},
-                 \{"name": "D", "east": {side}, "north": {side}, "depth": 100}],
-     "fixes": [{fixes.join(", ")}]}
-    """)
-  correct_all(site)
+  correct_all(survey.parse(survey_of(square(side, 100.0), fixes, settings, profile)))
 }
 
-fn corrected_in(profile: Str, side: F64, pings: [Ping], tolerance: F64) -> FixReport {
-  dive_in(profile, side, [pings], "\"tolerance\": {tolerance}")[0]
-}
-
-// The speed rises by 0.2 m/s for each metre down to a seabed at 120 m.
-const rising = `{"depth": 0, "speed": 1450}, {"depth": 120, "speed": 1474}`
-
-// A 400 m square, in that water.
 fn corrected(pings: [Ping], tolerance: F64 = 1.0) -> FixReport {
-  corrected_in(rising, 400.0, pings, tolerance)
+  correct_dive([pings], "\"tolerance\": {tolerance}")[0]
 }
 
 // The textbook's travel time over a straight-line range, in that water.
@@ -143,10 +134,10 @@ test "with no position, two pings are used if each is within the tolerance of on
 }
 
 test "each of a ping's paths gives its own positions" {
-  channel = samples_of([(0.0, 1500.0), (50.0, 1460.0), (200.0, 1510.0)])
-  profile = channel.map(at => "\{\"depth\": {at.depth}, \"speed\": {at.speed}}")
+  profile = [(0.0, 1500.0), (50.0, 1460.0), (200.0, 1510.0)]
+  channel = samples_of(profile)
   pings = [Ping { beacon: "A", seconds: 2.0 }, Ping { beacon: "B", seconds: 2.0 }]
-  report = corrected_in(profile.join(", "), 4000.0, pings, 0.01)
+  report = correct_dive([pings], `"tolerance": 0.01`, profile, side: 4000.0)[0]
   found = report.pings[0].paths
   expect found.size > 1 and report.statuses() == [:used, :used]
   for path in found {
@@ -206,9 +197,7 @@ test "whatever is heard, the statuses and the disagreements tell one story" (
 }
 
 // The reach from one fix to the next is 22 m.
-fn tracked(heard: [List<Ping>]) -> List<FixReport> {
-  dive_in(rising, 400.0, heard, `"top_speed": 2`)
-}
+fn tracked(heard: [List<Ping>]) -> List<FixReport> { correct_dive(heard, `"top_speed": 2`) }
 
 test "the track says which of three pings that agree in pairs is wrong" {
   good = pings_at(80.0, 200.0)
@@ -239,7 +228,7 @@ test "no ping is used if every position is ruled out, but one is if there's no p
 test "the reach takes twice the survey's tolerance" {
   (tolerance, state) = each(("5.1", State.settled), ("4.9", State.open))
   heard = [pings_at(80.0, 200.0), pings_at(110.0, 200.0)]
-  dive = dive_in(rising, 400.0, heard, `"top_speed": 2, "tolerance": ` + tolerance)
+  dive = correct_dive(heard, `"top_speed": 2, "tolerance": ` + tolerance)
   expect dive.all(fix => fix.track == state)
 }
 
@@ -254,7 +243,7 @@ test "of what's reported without it, a track only changes statuses in fixes with
     pings
   })
 
-  alone = dive_in(rising, 400.0, heard, `"tolerance": 1`)
+  alone = correct_dive(heard, `"tolerance": 1`)
   for i, fix in tracked(heard) {
     var bare = FixReport { ..fix, time: none, track: none, estimate: none }
     for edit position in bare.positions { position.ruled_out = none }

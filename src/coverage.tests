@@ -1,11 +1,9 @@
+import ./sample_surveys { fix_json, survey_of }
+
 // One gradient, with two beacons 2 km apart. At 20 m, each one's shadow begins at 1752.55 m.
-fn two_beacons(fixes: Str = "") -> Survey {
-  survey.parse("""
-    \{"profile": [\{"depth": 0, "speed": 1450}, \{"depth": 120, "speed": 1474}],
-     "beacons": [\{"name": "A", "east": 500000, "north": 6800000, "depth": 100},
-                 \{"name": "B", "east": 502000, "north": 6800700, "depth": 100}],
-     "fixes": [{fixes}]}
-    """)
+fn two_beacons(fixes: [Text] = []) -> Survey {
+  beacons = [(500_000.0, 6_800_000.0, 100.0), (502_000.0, 6_800_700.0, 100.0)]
+  survey.parse(survey_of(beacons, fixes, profile: [(0.0, 1450.0), (120.0, 1474.0)]))
 }
 
 test "each cell counts the beacons whose shadow hasn't begun" {
@@ -22,17 +20,14 @@ test "each cell counts the beacons whose shadow hasn't begun" {
 }
 
 test "a map is of the depth that's asked for, wherever the robot was" {
-  site = two_beacons(`{"name": "deep", "depth": 90, "pings": []}`)
+  site = two_beacons([fix_json("deep", none, 90.0, [])])
   drawn = map_at(site, 20.0, [], none)
   expect drawn.beacons.all(beacon => beacon.shadows[0].from.is_near(1752.55, 0.05))
 }
 
 test "the map is lit again beyond a shadow that ends" {
-  site = survey.parse("""
-    \{"profile": [\{"depth": 0, "speed": 1500}, \{"depth": 10, "speed": 1480},
-                 \{"depth": 40, "speed": 1460}, \{"depth": 100, "speed": 1490}],
-     "beacons": [\{"name": "A", "east": 0, "north": 0, "depth": 95}], "fixes": []}
-    """)
+  channel = [(0.0, 1500.0), (10.0, 1480.0), (40.0, 1460.0), (100.0, 1490.0)]
+  site = survey.parse(survey_of([(0.0, 0.0, 95.0)], [], profile: channel))
   drawn = map_at(site, 20.0, [], 3000.0)
   shadow = drawn.beacons[0].shadows[0]
   var lit_beyond = 0
@@ -86,7 +81,7 @@ test "the map takes in every beacon and position, and follows shadows past its c
 }
 
 test "the usual depth is the middle one" {
-  fixes = [90, 5, 30].map(depth => "\{\"name\": \"x\", \"depth\": {depth}, \"pings\": []}")
-  expect usual_depth(two_beacons(fixes.join(","))) == 30.0
+  fixes = [90.0, 5.0, 30.0].map(depth => fix_json("x", none, depth, []))
+  expect usual_depth(two_beacons(fixes)) == 30.0
   expect usual_depth(two_beacons()) is none
 }

@@ -1,6 +1,7 @@
 // These tests run the real main, and the real C code, on a simulated machine.
 import json
 import server/scenarios { CommandResult, run_command }
+import ./sample_surveys { Station, fix_json, in_turn, profile_json, square, survey_of }
 
 const example: Str = embed "../examples/fjord.json"
 const example_report: Str = embed "../examples/fjord.txt"
@@ -91,22 +92,12 @@ test "thinning takes away the shadows that noise casts" with scenarios {
   })
 }
 
-fn profile_json(points: [(F64, F64)]) -> Text {
-  items = points.map(((depth, speed)) => "\{\"depth\":{depth},\"speed\":{speed}}")
-  "[{items.join(",")}]"
-}
-
-// A survey with one beacon and no fixes.
-fn plan_in(points: [(F64, F64)], settings: Str) -> Text {
-  """
-    \{"profile": {profile_json(points)}, {settings},
-     "beacons": [\{"name": "A", "east": 0, "north": 0, "depth": 60}], "fixes": []}
-    """
-}
+const lone_beacon: List<Station> = [(0.0, 0.0, 60.0)]
 
 fn expect_kept(points: [(F64, F64)], settings: Str, kept: [(F64, F64)]) {
   stdout = `{"profile":` + profile_json(kept) + `,"fixes":[],"maps":[]}` + "\n"
-  expect run_command("--json -", input: plan_in(points, settings)) == CommandResult { stdout }
+  expect run_command("--json -", input: survey_of(lone_beacon, [], settings, points))
+    == CommandResult { stdout }
 }
 
 const deep_cast: List<(F64, F64)> = [
@@ -153,17 +144,21 @@ test "text begins with the counts of speeds down to the seabed, even if all are 
     with scenarios {
   with_tool(() => {
     totals = "Pings: 0 used, 0 inconsistent, 0 no direct path\n"
-    expect run_command("-", input: plan_in(deep_cast, `"seabed": 110, "thinning": 10`))
-      == CommandResult { stdout: "Profile: thinned from 6 speeds to 2, within 10 m/s\n\n{totals}" }
+    expect run_command(
+      "-",
+      input: survey_of(lone_beacon, [], `"seabed": 110, "thinning": 10`, deep_cast),
+    ) == CommandResult { stdout: "Profile: thinned from 6 speeds to 2, within 10 m/s\n\n{totals}" }
     ends = [(0.0, 1480.0), (64.0, 1481.0)]
-    expect run_command("-", input: plan_in(ends, `"thinning": 0.01`)) == CommandResult {
-      stdout: "Profile: thinned from 2 speeds to 2, within 0.01 m/s\n\n{totals}",
-    }
+    expect run_command("-", input: survey_of(lone_beacon, [], `"thinning": 0.01`, ends))
+      == CommandResult {
+        stdout: "Profile: thinned from 2 speeds to 2, within 0.01 m/s\n\n{totals}",
+      }
 
-    expect run_command("-", input: plan_in(ends, `"thinning": 0`)) == CommandResult {
-      exit_code: 1,
-      stderr: "bent-sound: thinning: must be from 0.01 to 10 metres a second\n",
-    }
+    expect run_command("-", input: survey_of(lone_beacon, [], `"thinning": 0`, ends))
+      == CommandResult {
+        exit_code: 1,
+        stderr: "bent-sound: thinning: must be from 0.01 to 10 metres a second\n",
+      }
   })
 }
 
@@ -230,7 +225,7 @@ test "without top_speed, times change nothing in either report" with scenarios {
 
 test "the track has its totals even with no fixes" with scenarios {
   with_tool(() => {
-    plan = plan_in(deep_cast, `"top_speed": 2`)
+    plan = survey_of(lone_beacon, [], `"top_speed": 2`, deep_cast)
     expect run_command("-", input: plan).stdout
       == "Pings: 0 used, 0 inconsistent, 0 no direct path\nTrack: 0 settled, 0 open, 0 lost\n"
     expect run_command("--json -", input: plan).stdout == `{"fixes":[],"maps":[]}` + "\n"
@@ -255,25 +250,7 @@ fn expect_table(input: Str, rows: [Str]) {
   expect run_command("--csv -", input: input) == CommandResult { stdout }
 }
 
-fn fix_json(name: Text, time: F64?, depth: F64, heard: [(Str, F64)]) -> Text {
-  pings = heard.map(((beacon, seconds)) => "\{\"beacon\": \"{beacon}\", \"seconds\": {seconds}}")
-  timed = time.map(seconds => "\"time\": {seconds},") else ""
-  """
-    \{"name": {json.encode(name)}, {timed} "depth": {depth}, "pings": [{pings.join(",")}]}
-    """
-}
-
-// A survey in even water, with a beacon at each corner of a square.
-fn square_with(fixes: [Text], settings: Str = "") -> Text {
-  """
-    \{"profile": {profile_json([(0.0, 1500.0), (100.0, 1500.0)])}, {settings}
-     "beacons": [\{"name": "A", "east": 0, "north": 0, "depth": 90},
-                 \{"name": "B", "east": 400, "north": 0, "depth": 90},
-                 \{"name": "C", "east": 0, "north": 400, "depth": 90},
-                 \{"name": "D", "east": 400, "north": 400, "depth": 90}],
-     "fixes": [{fixes.join(",")}]}
-    """
-}
+const corners: List<Station> = square(400.0, 90.0)
 
 test "the table has the fixes in order, even if a name repeats" with scenarios {
   with_tool(() => {
@@ -283,7 +260,7 @@ test "the table has the fixes in order, even if a name repeats" with scenarios {
       fix_json("start", none, 0.0, [("A", 0.116619), ("B", 0.291053), ("C", 0.1771377)]),
     ]
 
-    expect_table(square_with(fixes), [
+    expect_table(survey_of(corners, fixes), [
       "start,,50,100.00,120.00,,,1 2 3,,",
       "line 1,,12.5,-35.50,210.25,,,1 2 3,,",
       "start,,0,0.00,150.00,,,1 2 3,,",
@@ -301,7 +278,7 @@ test "the table has each ping under its status, and no times without top_speed" 
       fix_json("4", 40.0, 50.0, [("A", 0.05), ("B", 0.05)]),
     ]
 
-    expect_table(square_with(fixes), [
+    expect_table(survey_of(corners, fixes), [
       "1,,50,100.00,120.00,,,1 2 4,3,5",
       "2,,50,,,,,1,,",
       "3,,50,,,,,,,",
@@ -322,7 +299,7 @@ test "the table has the track's times, states and estimates" with scenarios {
       fix_json("5", 1800000012.5, 51.0, []),
     ]
 
-    expect_table(square_with(fixes, `"top_speed": 2,`), [
+    expect_table(survey_of(corners, fixes, `"top_speed": 2`), [
       "1,1799999996,50,,,lost,,1,,",
       "2,1800000000,50,100.00,100.00,settled,,1 2 3,,",
       "3,1800000004,50.5,104.80,102.00,lost,15.20,1,,",
@@ -339,7 +316,7 @@ test "the table quotes names, and gives an open fix's position" with scenarios {
       fix_json(`the "Hole"`, 5.0, 50.0, [("A", 0.2251913), ("B", 0.1231079), ("C", 0.2617038)]),
     ]
 
-    expect_table(square_with(fixes, `"top_speed": 2,`), [
+    expect_table(survey_of(corners, fixes, `"top_speed": 2`), [
       `"Sørfjord, west",0,50,100.00,100.00,open,,1 2 3,,`,
       `"the ""Hole""",5,50,300.00,150.00,open,,1 2 3,,`,
     ])
@@ -350,7 +327,7 @@ test "the table has no profile or totals, and only its header if there are no fi
     with scenarios {
   with_tool(() => {
     expect_table(noisy, ["0,,93,300.00,400.00,,,1 2 3,,"])
-    expect_table(square_with([], each("", `"top_speed": 2,`)), [])
+    expect_table(survey_of(corners, [], each("", `"top_speed": 2`)), [])
   })
 }
 
@@ -394,34 +371,6 @@ test "--csv is in the help, and changes no other failure" with scenarios {
   })
 }
 
-// A beacon's east, north and depth.
-type Station = (F64, F64, F64)
-
-// The beacons are named from A on.
-fn survey_of(
-  beacons: [Station],
-  fixes: [Text],
-  settings: Str = "",
-  profile: [(F64, F64)] = [(0.0, 1500.0), (100.0, 1500.0)],
-) -> Text {
-  listed = List.filled_by(beacons.size, i => {
-    (east, north, depth) = beacons[i]
-    """
-      \{"name": "{"ABCD"[i..i + 1]}", "east": {east}, "north": {north}, "depth": {depth}}
-      """
-  })
-
-  """
-    \{"profile": {profile_json(profile)}, {settings}
-     "beacons": [{listed.join(",")}], "fixes": [{fixes.join(",")}]}
-    """
-}
-
-// One ping from each beacon, in their order.
-fn in_turn(times: [F64]) -> List<(Str, F64)> {
-  List.filled_by(times.size, i => ("ABCD"[i..i + 1], times[i]))
-}
-
 const nearly_in_line: List<Station> = [
   (0.0, -0.39, 90.0),
   (152.0, -0.15, 90.0),
@@ -438,7 +387,7 @@ test "both best fits are given near a line of beacons, and a launch settles whic
       "f,,50,1294.74,16.80,,,,,",
     ])
 
-    launch = `"top_speed": 2, "launch": {"time": 0, "east": 1295, "north": 17},`
+    launch = `"top_speed": 2, "launch": {"time": 0, "east": 1295, "north": 17}`
     expect_table(survey_of(nearly_in_line, [fix], launch), [
       "f,1,50,1294.66,-20.46,ruled_out,,,,",
       "f,1,50,1294.74,16.80,settled,,1 2 3 4,,",
@@ -524,7 +473,7 @@ test "a region with a best fit has no position on its edge, so its fix is settle
   with_tool(() => {
     beacons = [(0.0, 0.04, 100.0), (258.0, -0.04, 100.0), (381.0, 0.04, 100.0)]
     fix = fix_json("f", 1.0, 100.0, in_turn([0.264, 0.092, 0.01]))
-    expect_table(survey_of(beacons, [fix], `"top_speed": 2,`), [
+    expect_table(survey_of(beacons, [fix], `"top_speed": 2`), [
       "f,1,100,396.00,0.02,settled,,1 2 3,,",
     ])
 
