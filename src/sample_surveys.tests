@@ -4,10 +4,22 @@ import json
 // A beacon's east, north and depth.
 pub type Station = (F64, F64, F64)
 
+pub const lone_beacon: List<Station> = [(0.0, 0.0, 60.0)]
+
 // Beacons A to D, on the corners of a square.
 pub fn square(side: F64, depth: F64) -> List<Station> {
   [(0.0, 0.0, depth), (side, 0.0, depth), (0.0, side, depth), (side, side, depth)]
 }
+
+pub const deep_cast: List<(F64, F64)> = [
+  (0.0, 1470.0),
+  (20.0, 1480.0),
+  (40.0, 1480.5),
+  (60.0, 1481.1),
+  (100.0, 1482.0),
+  (120.0, 1490.0),
+  (150.0, 1470.0),
+]
 
 // The beacons are named from A on. `settings` has any other fields, as in `"top_speed": 2`.
 pub fn survey_of(
