@@ -3,10 +3,10 @@
 
 Each takes at most a few seconds, and minutes if every band of rays is traced for every ping.
 """
-import json
 import math
 import os
-import subprocess
+
+from surveys import fix_of, profile_of, report_of, survey_of
 
 BEACONS = [(0, 0, 100), (1000, 0, 100), (450, 900, 100)]
 WATERS = {
@@ -26,23 +26,12 @@ def travel_time(speed, beacon, robot):
 def dive(name, layers, count, *options):
     speed = WATERS[name]
     robots = [(400 + i / 200, 300, round(20 + 200 * i / count, 3)) for i in range(count)]
-    survey = {
-        "profile": [{"depth": 500 * i / layers, "speed": round(speed(500 * i / layers), 3)} for i in range(layers + 1)],
-        "beacons": [{"name": f"b{i}", "east": x, "north": y, "depth": z} for i, (x, y, z) in enumerate(BEACONS)],
-        "fixes": [
-            {
-                "name": name,
-                "depth": robot[2],
-                "pings": [{"beacon": f"b{i}", "seconds": travel_time(speed, at, robot)} for i, at in enumerate(BEACONS)],
-            }
-            for robot in robots
-        ],
-    }
-    command = [os.environ["PROGRAM"], "--json", *options, "-"]
+    profile = profile_of((500 * i / layers, round(speed(500 * i / layers), 3)) for i in range(layers + 1))
+    fixes = [fix_of(name, robot[2], enumerate(travel_time(speed, at, robot) for at in BEACONS)) for robot in robots]
     before = os.times().children_user  # Other scripts run beside this one, so the clock would mislead.
-    output = subprocess.run(command, input=json.dumps(survey).encode(), stdout=subprocess.PIPE, check=True, timeout=45)
+    report = report_of(survey_of(profile, BEACONS, fixes), *options, timeout=45)
     assert os.times().children_user - before < 10, (name, layers)
-    for robot, fix in zip(robots, json.loads(output.stdout)["fixes"], strict=True):
+    for robot, fix in zip(robots, report["fixes"], strict=True):
         [position] = fix["positions"]
         assert math.dist(robot[:2], (position["east"], position["north"])) < 0.05, fix
         assert all(ping["status"] == "used" for ping in fix["pings"]), fix

@@ -3,22 +3,15 @@
 
 Each takes a second or two, and a minute or more if a fit is tried wherever any two rings cross.
 """
-import json
 import math
-import os
 import random
-import subprocess
+
+from surveys import fix_of, profile_of, report_of, survey_of
 
 
 def corrected(profile, beacons, depth, pings):
-    survey = {
-        "profile": [{"depth": z, "speed": speed} for z, speed in profile],
-        "beacons": [{"name": f"b{i}", "east": x, "north": y, "depth": z} for i, (x, y, z) in enumerate(beacons)],
-        "fixes": [{"name": "one", "depth": depth, "pings": [{"beacon": f"b{i}", "seconds": t} for i, t in pings]}],
-    }
-    command = [os.environ["PROGRAM"], "--json", "-"]
-    output = subprocess.run(command, input=json.dumps(survey).encode(), stdout=subprocess.PIPE, check=True, timeout=45)
-    return json.loads(output.stdout)["fixes"][0]
+    survey = survey_of(profile_of(profile), beacons, [fix_of("one", depth, pings)])
+    return report_of(survey, timeout=45)["fixes"][0]
 
 
 # The robot holds still for 200 pings, and every fifth is an echo.

@@ -1,13 +1,14 @@
 #!/usr/bin/env python3
 """Follows a day's dive among three beacons, with echoes and missed pings, through the built program."""
-import json
 import math
 import os
 import random
-import subprocess
+
+from surveys import fix_of, printed, profile_of, report_of, survey_of
 
 FIXES = 40_000
-BEACONS = [(0, 0), (1000, 0), (450, 900)]
+PROFILE = profile_of([(0, 1500), (100, 1500)])
+BEACONS = [(0, 0, 90), (1000, 0, 90), (450, 900, 90)]
 START = 1_800_000_000
 
 random.seed(1)
@@ -20,26 +21,14 @@ for number in range(FIXES):
         if random.random() < 0.1:
             continue
         echo = random.uniform(30, 90) if random.random() < 0.1 else 0
-        metres = math.hypot(math.dist(place, beacon), 40) + random.uniform(-0.02, 0.02) + echo
-        pings.append({"beacon": f"b{i}", "seconds": metres / 1500})
-    fixes.append({"name": str(number), "time": START + time, "depth": 50, "pings": pings})
+        metres = math.hypot(math.dist(place, beacon[:2]), 40) + random.uniform(-0.02, 0.02) + echo
+        pings.append((i, metres / 1500))
+    fixes.append(fix_of(number, 50, pings, time=START + time))
     truths.append(place)
 
 
-def printed(option, **settings):
-    survey = {
-        "profile": [{"depth": 0, "speed": 1500}, {"depth": 100, "speed": 1500}],
-        "beacons": [{"name": f"b{i}", "east": x, "north": y, "depth": 90} for i, (x, y) in enumerate(BEACONS)],
-        "fixes": fixes,
-        **settings,
-    }
-    command = [os.environ["PROGRAM"], option, "-"]
-    output = subprocess.run(command, input=json.dumps(survey).encode(), stdout=subprocess.PIPE, check=True)
-    return output.stdout.decode()
-
-
 def run(**settings):
-    return json.loads(printed("--json", **settings))["fixes"]
+    return report_of(survey_of(PROFILE, BEACONS, fixes, **settings))["fixes"]
 
 
 def lines_for(report):
@@ -61,7 +50,7 @@ def lines_for(report):
 
 
 def check_table(reports, **settings):
-    lines = printed("--csv", **settings).splitlines(keepends=True)[1:]
+    lines = printed(survey_of(PROFILE, BEACONS, fixes, **settings), "--csv").splitlines(keepends=True)[1:]
     expected = [line for report in reports for line in lines_for(report)]
     for line, wanted in zip(lines, expected):
         assert line == wanted, (line, wanted)

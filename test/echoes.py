@@ -4,27 +4,24 @@
 Wherever the rings run nearly the same way, an echo leaves the fit a long, flat valley to follow.
 Each dive takes about a second.
 """
-import json
 import math
-import os
 import random
-import subprocess
+
+from surveys import fix_of, profile_of, report_of, survey_of
 
 
 def dive(beacons, robots):
     def pings(robot):
         heard = [(i, math.dist((*at, 100), (*robot, 50)) + random.uniform(-0.3, 0.3)) for i, at in enumerate(beacons)]
         heard += [(i, metres + random.uniform(0, 2)) for i, metres in heard if random.random() < 0.5]
-        return [{"beacon": f"b{i}", "seconds": round(metres / 1483, 6)} for i, metres in heard]
+        return [(i, round(metres / 1483, 6)) for i, metres in heard]
 
-    survey = {
-        "profile": [{"depth": depth, "speed": 1483} for depth in (0, 102)],
-        "beacons": [{"name": f"b{i}", "east": x, "north": y, "depth": 100} for i, (x, y) in enumerate(beacons)],
-        "fixes": [{"name": str(i), "depth": 50, "pings": pings(robot)} for i, robot in enumerate(robots)],
-    }
-    command = [os.environ["PROGRAM"], "--json", "-"]
-    output = subprocess.run(command, input=json.dumps(survey).encode(), stdout=subprocess.PIPE, check=True, timeout=10)
-    fixes = json.loads(output.stdout)["fixes"]
+    survey = survey_of(
+        profile_of([(0, 1483), (102, 1483)]),
+        [(*at, 100) for at in beacons],
+        [fix_of(i, 50, pings(robot)) for i, robot in enumerate(robots)],
+    )
+    fixes = report_of(survey, timeout=10)["fixes"]
     assert len(fixes) == len(robots)
     for fix in fixes:
         assert fix["positions"], fix

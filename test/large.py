@@ -3,11 +3,10 @@
 
 The travel times come from the textbook's formulas, which share nothing with the program's.
 """
-import json
 import math
-import os
 import random
-import subprocess
+
+from surveys import fix_of, profile_of, report_of, survey_of
 
 FIXES = 3000
 PROFILE = [(0, 1442), (2, 1444), (5, 1461), (9, 1478), (20, 1481), (60, 1483), (150, 1486), (300, 1489)]
@@ -53,21 +52,11 @@ for number in range(FIXES):
         times[late], statuses[late] = times[late] + 0.03, "inconsistent"
     if number % 5 == 0:
         times[lost], statuses[lost] = 150, "no_direct_path"
-    pings = [{"beacon": f"b{i}", "seconds": seconds} for i, seconds in enumerate(times)]
-    fixes.append({"name": str(number), "depth": depth, "pings": pings})
+    fixes.append(fix_of(number, depth, enumerate(times)))
     truths.append(((ORIGIN[0] + east, ORIGIN[1] + north), statuses))
 
-survey = {
-    "profile": [{"depth": depth, "speed": value} for depth, value in PROFILE],
-    "beacons": [
-        {"name": f"b{i}", "east": ORIGIN[0] + x, "north": ORIGIN[1] + y, "depth": z}
-        for i, (x, y, z) in enumerate(BEACONS)
-    ],
-    "fixes": fixes,
-}
-command = [os.environ["PROGRAM"], "--json", "-"]
-output = subprocess.run(command, input=json.dumps(survey).encode(), stdout=subprocess.PIPE, check=True)
-reports = json.loads(output.stdout)["fixes"]
+beacons = [(ORIGIN[0] + x, ORIGIN[1] + y, z) for x, y, z in BEACONS]
+reports = report_of(survey_of(profile_of(PROFILE), beacons, fixes))["fixes"]
 
 assert len(reports) == FIXES
 for fix, report, (place, statuses) in zip(fixes, reports, truths):

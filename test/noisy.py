@@ -1,21 +1,16 @@
 #!/usr/bin/env python3
 """Runs the built program on a dive through a noisy profile, and has it thin two very long ones."""
-import json
 import math
-import os
 import random
-import subprocess
+
+from surveys import fix_of, profile_of, report_of, survey_of
 
 GRADIENT = 0.016
 BEACONS = [(0, 0, 97), (700, 0, 98), (300, 900, 96), (800, 700, 97)]
 
 
-def report_of(profile, fixes=(), **settings):
-    beacons = [{"name": f"b{i}", "east": x, "north": y, "depth": z} for i, (x, y, z) in enumerate(BEACONS)]
-    survey = {"profile": profile, "beacons": beacons, "fixes": fixes, **settings}
-    command = [os.environ["PROGRAM"], "--json", "-"]
-    output = subprocess.run(command, input=json.dumps(survey).encode(), stdout=subprocess.PIPE, check=True, timeout=45)
-    return json.loads(output.stdout)
+def run(profile, fixes=(), **settings):
+    return report_of(survey_of(profile, BEACONS, fixes, **settings), timeout=45)
 
 
 def speed(depth):
@@ -23,7 +18,7 @@ def speed(depth):
 
 
 def measured(depths):
-    return [{"depth": depth, "speed": round(speed(depth) + random.gauss(0, 0.02), 2)} for depth in depths]
+    return profile_of((depth, round(speed(depth) + random.gauss(0, 0.02), 2)) for depth in depths)
 
 
 def travel_time(beacon, robot):
@@ -40,29 +35,25 @@ def unused(report):
 random.seed(1)
 robots = [(random.uniform(0, 800), random.uniform(0, 900), 93) for _ in range(120)]
 fixes = [
-    {
-        "name": str(number),
-        "depth": robot[2],
-        "pings": [{"beacon": f"b{i}", "seconds": travel_time(beacon, robot)} for i, beacon in enumerate(BEACONS)],
-    }
+    fix_of(number, robot[2], enumerate(travel_time(beacon, robot) for beacon in BEACONS))
     for number, robot in enumerate(robots)
 ]
 profiles = [measured(step / 2 for step in range(201)) for _ in range(8)]
 
 # The noise in one of these happens to shadow no ping, but the others lose from 37 to 243.
-assert sum(unused(report_of(profile, fixes)) > 0 for profile in profiles) == 7
+assert sum(unused(run(profile, fixes)) > 0 for profile in profiles) == 7
 for profile in profiles:
-    report = report_of(profile, fixes, thinning=0.2)
+    report = run(profile, fixes, thinning=0.2)
     assert unused(report) == 0
     for robot, fix in zip(robots, report["fixes"], strict=True):
         [position] = fix["positions"]
         assert math.dist(robot[:2], (position["east"], position["north"])) < 0.1, fix
-    assert report_of(report.pop("profile"), fixes) == report
+    assert run(report.pop("profile"), fixes) == report
 
 # The deepest sea, with a speed every 5 cm, is a straight line under its noise.
 profile = measured(step / 20 for step in range(220_001))
-assert report_of(profile, thinning=0.2)["profile"] == [profile[0], profile[-1]]
+assert run(profile, thinning=0.2)["profile"] == [profile[0], profile[-1]]
 
 # A zigzag is the slowest profile to thin, since it's split one speed at a time.
-profile = [{"depth": step / 2, "speed": 1480 + step % 2} for step in range(22_001)]
-assert report_of(profile, thinning=0.2)["profile"] == profile
+profile = profile_of((step / 2, 1480 + step % 2) for step in range(22_001))
+assert run(profile, thinning=0.2)["profile"] == profile
