@@ -1,5 +1,5 @@
-// The positions that the command prints where they're hard to find: by lines of beacons, and with
-// echoes.
+// The positions that the command prints where they're hard to find: by lines of beacons, with
+// echoes, and around one mooring.
 import server/scenarios { run_command }
 import ../main { expect_table, with_tool }
 import ../sample_surveys { Station, fix_json, in_turn, survey_of }
@@ -113,5 +113,13 @@ test "a region with a best fit has no position on its edge, so its fix is settle
     exact = [0.0, 211.0, 577.0].map(east => (east, 0.0, 100.0))
     expect places_of(exact, 100.0, [0.010667, 0.151333, 0.395333]) is ["-16.00 0.18"]
       | ["-16.00 -0.18"]
+  })
+}
+
+test "beacons on one mooring have one vote, and so give no position" with scenarios {
+  with_tool(() => {
+    mooring = [(0.0, 0.0, 20.0), (0.0, 0.0, 60.0), (0.5, 0.0, 100.0)]
+    fix = fix_json("0", none, 50.0, in_turn([0.1678624, 0.1667999, 0.169706]))
+    expect_table(survey_of(mooring, [fix]), ["0,,50,,,,,1 2 3,,"])
   })
 }
