@@ -8,12 +8,16 @@ test "uniform water and a channel's axis have no shadows" {
   expect between(channel(), 40.0, 40.0, 1e7).is_empty()
 }
 
-// In one gradient, rays are circles around the height at which the speed would be 0.
+// In one gradient, rays are circles around the height at which the speed would be 0. This is how
+// far across the map one goes from a depth to the seabed that it grazes, at 120 m and 1474 m/s.
+fn grazing_distance(depth: F64) -> F64 {
+  radius = 1474.0 / 0.2
+  (radius.powi(2) - (radius - (120.0 - depth)).powi(2)).sqrt()
+}
+
 test "a shadow begins where the ray that grazes the seabed arrives" {
   sea = water_of([(0.0, 1450.0), (120.0, 1474.0)])
-  radius = 1474.0 / 0.2
-  edge = (radius.powi(2) - (radius - 20.0).powi(2)).sqrt()
-    + (radius.powi(2) - (radius - 100.0).powi(2)).sqrt()
+  edge = grazing_distance(100.0) + grazing_distance(20.0)
   [shadow] = between(sea, 100.0, 20.0, 5000.0) else panic("there's one shadow")
   expect shadow.from.is_near(edge, 0.05) and shadow.to == 5000.0
   expect between(sea, 100.0, 20.0, edge - 1.0).is_empty()
@@ -21,6 +25,34 @@ test "a shadow begins where the ray that grazes the seabed arrives" {
   // A shadow that's 5 cm wide is listed, and a narrower one isn't.
   expect between(sea, 100.0, 20.0, edge + 0.06).size == 1
   expect between(sea, 100.0, 20.0, edge + 0.04).is_empty()
+}
+
+// Such a cast has a band of rays for each metre, and the sieve has to keep all that light the map.
+test "a speed at every metre of one gradient gives the same shadow, however wide the map" {
+  sea = water_of(List.filled_by(121, i => (F64(i), 1450.0 + 0.2 * F64(i))))
+  (from, to) = each((100.0, 20.0), (31.0, 97.0), (110.0, 112.0), (60.5, 60.5))
+  edge = grazing_distance(from) + grazing_distance(to)
+  [shadow] = between(sea, from, to, each(1.1, 3.0) * edge) else panic("there's one shadow")
+  expect shadow.from.is_near(edge, 0.05)
+  expect between(sea, from, to, each(0.6, 0.99) * edge).is_empty()
+}
+
+test "a finely sampled channel has the shadows of the same water in three layers" {
+  samples = channel().samples
+  fine = water_of(List.filled_by(51, i => {
+    depth = 2.0 * F64(i)
+    below = samples[1..].count(sample => sample.depth < depth) + 1
+    (upper, lower) = (samples[below - 1], samples[below])
+    gradient = (lower.speed - upper.speed) / (lower.depth - upper.depth)
+    (depth, upper.speed + gradient * (depth - upper.depth))
+  }))
+
+  (from, to) = each((95.0, 20.0), (60.0, 5.0), (90.0, 85.0))
+  (found, expected) = (between(fine, from, to, 6000.0), between(channel(), from, to, 6000.0))
+  expect found.size == expected.size and not found.is_empty()
+  for i, shadow in found {
+    expect shadow.from.is_near(expected[i].from, 0.12) and shadow.to.is_near(expected[i].to, 0.12)
+  }
 }
 
 test "a channel lights distant zones, with shadows between them" {

@@ -1,7 +1,9 @@
 // What the command prints for a finely sampled profile that isn't thinned.
-import server/scenarios
+import server/scenarios { CommandResult, run_command }
 import ../main { expect_table, with_tool }
 import ../sample_surveys { Station, fix_json, in_turn, survey_of }
+
+const fine_cast_maps: Str = embed "reports/fine-cast.txt"
 
 const triangle: List<Station> = [(0.0, 0.0, 100.0), (1000.0, 0.0, 100.0), (450.0, 900.0, 100.0)]
 
@@ -44,5 +46,16 @@ test "a robot that changes depth is found in a gently curving cast" with scenari
       "1,,41,300.50,250.25,,,1 2 3,,",
       "499,,56,549.50,374.75,,,1 2 3,,",
     ])
+  })
+}
+
+test "a cast with a speed every metre has no false shadows, at either of two depths"
+    with scenarios {
+  with_tool(() => {
+    profile = List.filled_by(131, i => (F64(i), (1450.0 + 0.2 * F64(i)).round_to(1)))
+    beacons = [(0.0, 0.0, 97.0), (2000.0, 0.0, 110.0), (960.0, 630.0, 90.0)]
+    input = survey_of(beacons, [], `"seabed": 120`, profile)
+    expect run_command("--map-depth 31 --map-depth 112 --map-margin 300 -", input: input)
+      == CommandResult { stdout: fine_cast_maps }
   })
 }
