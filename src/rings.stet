@@ -72,7 +72,7 @@ fn Ring.range_nearest(self, distance: F64) -> F64 {
 // One of a ping's ranges.
 pub data Circle { center: Point, drop: F64, range: F64 }
 
-fn Ring.circle(self, range: F64) -> Circle { Circle { center: @center, drop: @drop, range } }
+pub fn Ring.circle(self, range: F64) -> Circle { Circle { center: @center, drop: @drop, range } }
 
 pub fn Ring.circle_nearest(self, point: Point) -> Circle {
   @circle(@range_nearest(@distance(point)))
@@ -82,7 +82,7 @@ pub fn Circle.distance(self, point: Point) -> F64 { slant(@center, @drop, point)
 
 // The radius on the map, if the range were `more` metres longer. A range that's no longer than the
 // drop puts the robot straight above or below the beacon.
-fn Circle.radius(self, more: F64) -> F64 {
+pub fn Circle.radius(self, more: F64) -> F64 {
   range = @range + more
   if range <= @drop { 0.0 } else { ((range - @drop) * (range + @drop)).sqrt() }
 }
@@ -112,7 +112,7 @@ pub fn gap(a: Ring, b: Ring, slack: F64) -> F64 {
   least
 }
 
-fn gap_at(a: Circle, b: Circle, slack: F64) -> F64 {
+pub fn gap_at(a: Circle, b: Circle, slack: F64) -> F64 {
   baseline = a.center.distance(b.center)
   outer_a = a.radius(slack)
   outer_b = b.radius(slack)
@@ -121,71 +121,9 @@ fn gap_at(a: Circle, b: Circle, slack: F64) -> F64 {
   max(max(apart, nested), 0.0)
 }
 
-// Returns a point on each side of their baseline wherever two pings' rings cross, or come within
-// the tolerance of crossing. They're only starting points for fits.
-pub fn crossings(a: Ring, b: Ring, tolerance: F64) -> List<Point> {
-  require a.center != b.center
-
-  baseline = Baseline.between(a.center, b.center)
-  var found = List<Point>()
-  for range_a in a.ranges {
-    for range_b in b.ranges {
-      if gap_at(a.circle(range_a), b.circle(range_b), tolerance) > 0.0 { continue }
-      radius = a.circle(range_a).radius(0.0)
-      along = baseline.along(radius, b.circle(range_b).radius(0.0))
-
-      // A fit that starts on a line of beacons only finds one side of it, so never start there.
-      aside = max(radius * radius - along * along, tolerance * tolerance).sqrt()
-      found.extend([baseline.point(along, aside), baseline.point(along, -aside)])
-    }
-  }
-
-  found
-}
-
-// A range's strip of the map is where it's the ping's nearest, and is within the tolerance. This
-// returns the inner and the outer radius of each.
-fn Ring.strips(self, tolerance: F64) -> List<[F64; 2]> {
-  List.filled_by(@ranges.size, at => [
-    @strip_edge(at, -1, tolerance),
-    @strip_edge(at, 1, tolerance),
-  ])
-}
-
-// It's far enough inside the strip that rounding can't take a point out.
-fn Ring.strip_edge(self, at: Int, side: Int, tolerance: F64) -> F64 {
-  halfway = @ranges.get(at + side).map(other => (other - @ranges[at]).abs() / 2.0) else tolerance
-  @circle(@ranges[at]).radius(F64(side) * (min(halfway, tolerance) - 1e-5))
-}
-
-// Returns the corners of the patches where two pings' strips overlap, as more starting points. A
-// long patch can hold two fits, and each lies downhill from the corners at its own end.
-pub fn corners(a: Ring, b: Ring, tolerance: F64) -> List<Point> {
-  require a.center != b.center
-
-  // Most patches are short and all but straight, and can be left to their crossings. But where a
-  // ping has several ranges, a crossing may be outside the strip that its fit is in.
-  short = if a.ranges.size == 1 and b.ranges.size == 1 { 10.0 * tolerance } else { tolerance }
-  baseline = Baseline.between(a.center, b.center)
-  others = b.strips(tolerance)
-  var found = List<Point>()
-  for strip in a.strips(tolerance) {
-    for other in others {
-      patch = baseline.corners(strip, other)
-      if is_closed_within(patch, min(short, min(strip[0], other[0]) / 10.0)) { continue }
-      for (along, aside) in patch {
-        found.extend([baseline.point(along, aside), baseline.point(along, -aside)])
-      }
-    }
-  }
-
-  found
-}
-
-// A patch with fewer than four corners runs across the baseline, into its own mirror image.
-fn is_closed_within(patch: [(F64, F64)], metres: F64) -> Bool {
-  patch.size == 4 and patch.all(a => patch.all(b => (a.0 - b.0).abs() + (a.1 - b.1).abs() < metres))
-}
+// Beacons are in line if they're within this many metres of one. Rounding moves the largest
+// coordinates by about a hundredth of that.
+const line_rounding = 1e-7
 
 // If the rings' beacons make one line, but for rounding, returns the point's reflection in it.
 pub fn mirror_image(all: [Ring], point: Point) -> Point? {
@@ -193,14 +131,14 @@ pub fn mirror_image(all: [Ring], point: Point) -> Point? {
   farthest = (try all.max_by(ring => ring.center.distance(first))).center
   if farthest == first { return none }
   line = Baseline.between(first, farthest)
-  if all.any(ring => line.aside(ring.center).abs() > 1e-7) { return none }
+  if all.any(ring => line.aside(ring.center).abs() > line_rounding) { return none }
   Baseline { ..line, from: point }.point(0.0, -2.0 * line.aside(point))
 }
 
 // The line from one beacon to another. `east` and `north` make up one metre along it.
-type Baseline { from: Point, length: F64, east: F64, north: F64 }
+pub type Baseline { from: Point, length: F64, east: F64, north: F64 }
 
-fn Baseline.between(from: Point, to: Point) -> Baseline {
+pub fn Baseline.between(from: Point, to: Point) -> Baseline {
   length = from.distance(to)
   Baseline {
     from,
@@ -210,7 +148,7 @@ fn Baseline.between(from: Point, to: Point) -> Baseline {
   }
 }
 
-fn Baseline.point(self, along: F64, aside: F64) -> Point {
+pub fn Baseline.point(self, along: F64, aside: F64) -> Point {
   Point {
     east: @from.east + along * @east - aside * @north,
     north: @from.north + along * @north + aside * @east,
@@ -223,22 +161,6 @@ fn Baseline.aside(self, point: Point) -> F64 {
 }
 
 // How far along the line the circles with these radii around its two ends cross.
-fn Baseline.along(self, near: F64, far: F64) -> F64 {
+pub fn Baseline.along(self, near: F64, far: F64) -> F64 {
   (near * near - far * far + @length * @length) / (2.0 * @length)
-}
-
-// How far along the line, and how far to either side, the edges of strips around its two ends
-// cross.
-fn Baseline.corners(self, near: [F64; 2], far: [F64; 2]) -> List<(F64, F64)> {
-  var found = List<(F64, F64)>()
-  for radius in near {
-    for other in far {
-      along = @along(radius, other)
-      if along.abs() <= radius {
-        found.push((along, (radius * radius - along * along).sqrt()))
-      }
-    }
-  }
-
-  found
 }
