@@ -4,19 +4,32 @@ import ./rings { Circle, Point, Ring }
 // Returns the least-squares fit that lies downhill from `start`.
 pub fn least_squares(all: [Ring], start: Point) -> Point { descend(all, equal_weights(all), start) }
 
+// The weights only close in on the smallest worst miss, so the search for a stand-in has to give up
+// at some point. Only trial supports this number: in 75,000 generated fixes, ten times as many
+// rounds changed the positions of 1 by over a metre, and a tenth as many changed those of 89.
+const most_rounds = 100
+
+// One part in this many of the tolerance is added to each miss, so that a ring that's met exactly
+// doesn't lose its weight for good. Any small share would do that, and this one isn't derived. But
+// it decides where stand-ins land: ten times more or less moved 1 to 2 in 100 of those fixes.
+const parts_of_tolerance = 100.0
+
 // Returns a point near `start` that's within the tolerance of every ring, if there is one.
 //
 // That's the least-squares point, unless it misses a ring by too much. Then the rings that it
 // misses most get more weight, which moves it toward the smallest worst miss (Lawson's algorithm).
 pub fn stand_in_near(all: [Ring], start: Point, tolerance: F64) -> Point? {
   var weights = equal_weights(all), point = start
-  for _ in 0..100 {
+  for _ in 0..most_rounds {
     point = descend(all, weights, point)
     if all.all(ring => ring.agrees(point, tolerance)) { return point }
 
     // If even the least weighted mean is too large, no point near here can do.
     if cost(terms_at(point, all, weights), point) > tolerance * tolerance { return none }
-    for i, ring in all { weights[i] *= ring.misfit(point).abs() + tolerance / 100.0 }
+    for i, ring in all {
+      weights[i] *= ring.misfit(point).abs() + tolerance / parts_of_tolerance
+    }
+
     total = weights.sum()
     for edit weight in weights { weight /= total }
   }
@@ -49,11 +62,15 @@ fn descend(all: [Ring], weights: [F64], start: Point) -> Point {
   }
 }
 
-// Returns a point with a lower cost, unless the step to it is under a hundredth of a millimetre.
+// A descent ends once its steps are shorter than this, in metres. It's a thousandth of the least
+// tolerance.
+const shortest_step = 1e-5
+
+// Returns a point with a lower cost, unless the step to it is too short.
 fn step_down(terms: [Term], point: Point) -> Point? {
   here = cost(terms, point)
   var step = step_in_a_bowl(terms, point) else step_in_a_valley(terms, point)
-  while step.across.abs() + step.along.abs() >= 1e-5 {
+  while step.across.abs() + step.along.abs() >= shortest_step {
     next = step.taken_from(point)
     if cost(terms, next) < here { return next }
     step.across /= 2.0
@@ -67,6 +84,12 @@ fn step_down(terms: [Term], point: Point) -> Point? {
 // across it.
 type Step { east: F64, north: F64, curvature: F64, across: F64, along: F64 }
 
+// A step that follows no curve. Any direction would do for "across", so it's east, which makes
+// "along" north.
+fn Step.straight(east: F64, north: F64) -> Step {
+  Step { east: 1.0, north: 0.0, curvature: 0.0, across: east, along: north }
+}
+
 fn Step.taken_from(self, point: Point) -> Point {
   across = @across - @curvature * @along * @along / 2.0
   Point {
@@ -74,6 +97,18 @@ fn Step.taken_from(self, point: Point) -> Point {
     north: point.north + across * @north + @along * @east,
   }
 }
+
+// The next two numbers tell a bowl from a valley, by how much the cost curves up in its flattest
+// direction. Neither is derived, and only trial supports them: making either ten times larger or
+// smaller changed the positions of at most 19 in 75,000 generated fixes by over a metre.
+
+// Two rings make it curve this much if they cross at 3.6 degrees.
+const least_bowl_stiffness = 0.001
+
+// It also has to curve this many times as much as the rings' own curves could add or take away,
+// since a straight step doesn't follow those. At a tenth of this, those fixes took half as long
+// again.
+const curve_margin = 4.0
 
 // Newton's step, without the cost's negative curvature. It's none unless the rings cross at a few
 // degrees or more, and widely enough for their own curves not to matter. The weights add up to 1.
@@ -96,10 +131,11 @@ fn step_in_a_bowl(terms: [Term], point: Point) -> Step? {
   }
 
   determinant = xx * yy - xy * xy
-  if determinant / (xx + yy) < 0.001 + 4.0 * curves { return none }
-  across = (yy * pull_x - xy * pull_y) / determinant
-  along = (xx * pull_y - xy * pull_x) / determinant
-  Step { east: 1.0, north: 0.0, curvature: 0.0, across, along }
+  flattest = determinant / (xx + yy)  // This is from half to all of the lesser eigenvalue.
+  if flattest < least_bowl_stiffness + curve_margin * curves { return none }
+  east = (yy * pull_x - xy * pull_y) / determinant
+  north = (xx * pull_y - xy * pull_x) / determinant
+  Step.straight(east, north)
 }
 
 // Returns one metre in the direction in which the cost curves up the most.

@@ -69,8 +69,16 @@ fn strip_edge(ring: Ring, at: Int, side: Int, tolerance: F64) -> F64 {
   ring.circle(range).radius(F64(side) * (min(halfway, tolerance) - strip_inset))
 }
 
+// A patch that's short and all but straight is taken to hold one fit, which its crossing leads to.
+// The next two numbers say which patches those are. Neither is derived, and only trial supports
+// them: in 75,000 generated fixes, making either ten times larger or smaller lost no position.
+
+// A patch is short if it spans fewer tolerances than this, as it does where rings cross at about
+// 30 degrees or more.
 const short_patch_tolerances = 10.0
 
+// It's all but straight if it fits this many times into the smaller radius, so that its edges turn
+// through less than 6 degrees.
 const patches_in_a_radius = 10.0
 
 // Returns the vertices of the patches where two pings' strips overlap. A long patch can hold two
@@ -78,8 +86,8 @@ const patches_in_a_radius = 10.0
 fn patch_vertices(a: Ring, b: Ring, tolerance: F64) -> List<Point> {
   require a.center != b.center
 
-  // Most patches are short and all but straight, and can be left to their crossings. But where a
-  // ping has several ranges, a crossing may be outside the strip that its fit is in.
+  // Where a ping has several ranges, a crossing may be outside the strip that its fit is in. A
+  // patch is then only passed over if all of it counts as one place.
   has_single_ranges = a.ranges.size == 1 and b.ranges.size == 1
   short = if has_single_ranges { short_patch_tolerances * tolerance } else { tolerance }
   baseline = Baseline.between(a.center, b.center)
