@@ -8,12 +8,19 @@ import ./water { Column, Sample }
 
 // The rays whose turning speeds run from `speed` to `limit`. The last band has no limit, and ends
 // with the vertical ray. `above` and `below` index the far sample of the layer that turns the rays
-// on that side, and are none if they'd reach the surface or the seabed.
+// on that side, and are none if the band's paths don't turn there. In what `bands` returns, that's
+// only where the rays would reach the surface or the seabed. `Band.turning_only` closes other
+// sides.
 pub data Band { speed: F64, limit: F64?, above: Size?, below: Size? }
 
 // How a path is put together. It may leave the shallower end upward, and reach the deeper end from
 // beneath. In a sound channel, it may also make any number of whole swings up and down.
 pub data Route { starts_up: Bool, ends_up: Bool, swings: Int }
+
+// This route runs down all the way from the shallower end to the deeper one. Every band has it.
+pub const no_turns = Route { starts_up: false, ends_up: false, swings: 0 }
+
+pub const one_swing = Route { ..no_turns, swings: 1 }
 
 // An exactly level ray never crosses a uniform layer. This one is as good as level, and does.
 pub const flattest_sine = 1e-30
@@ -95,6 +102,16 @@ pub fn bands(column: Column) -> List<Band> {
 pub fn Band.steepest_sine(self) -> F64 {
   limit = @limit else return 1.0
   ((limit - @speed) * (limit + @speed)).sqrt() / limit
+}
+
+// Returns the same rays, without their paths that turn on a side that isn't wanted. That side's
+// layers then aren't traced.
+pub fn Band.turning_only(self, above: Bool, below: Bool) -> Band {
+  Band {
+    ..self,
+    above: if above { @above } else { none },
+    below: if below { @below } else { none },
+  }
 }
 
 // Returns the band's routes that have no swings. Each can take swings if `has_swings`.
@@ -191,8 +208,14 @@ pub fn has_level_path(column: Column) -> Bool {
   is_on_axis(column) or column.above.get(1)?.speed == speed or column.below.get(1)?.speed == speed
 }
 
+// Whether both ends lie on a channel's axis, and the band begins with the ray that runs level along
+// it. A ray is level where the water has its turning speed, so only the first band can.
+pub fn Band.begins_on_axis(self, column: Column) -> Bool {
+  @speed == column.between[0].speed and is_on_axis(column)
+}
+
 // Whether both ends lie at one depth, with faster water just above and just below.
-pub fn is_on_axis(column: Column) -> Bool {
+fn is_on_axis(column: Column) -> Bool {
   speed = column.between[0].speed
   column.between.size == 1
     and turning_sample(column.above, speed) == 1

@@ -1,6 +1,6 @@
 // Searches for the direct paths that take a given time.
 import ./arcs { Arcs, Legs }
-import ./fans { Band, Route }
+import ./fans { Band, Route, no_turns, one_swing }
 import ./sieve
 import ./water { Column, Water }
 
@@ -34,19 +34,7 @@ pub fn taking(sea: Water, from: F64, to: F64, seconds: F64) -> List<Path> {
   search = Search { column: sea.column(from, to), is_from_below: from > to, seconds }
   var found = List<Path>()
   if fans.has_level_path(search.column) { found.push(search.level_path()) }
-  bands = fans.bands(search.column)
-  likely = sieve.bands_worth_searching(search.column, bands, (least, most) => {
-    least.seconds - time_resolution <= seconds <= most.seconds + time_resolution
-  })
-
-  for band in likely {
-    is_first = band.speed == bands[0].speed
-    flattest = if is_first { search.flattest_sine() } else { fans.flattest_sine }
-    if flattest >= band.steepest_sine() { continue }
-    flat = band.trace(search.column, flattest)
-    steep = band.trace(search.column, band.steepest_sine())
-    search.divide(band, band.routes(), flat, steep, edit found)
-  }
+  for band in search.likely_bands() { search.add_paths_of(band, edit found) }
 
   distinct = distinct_ranges(found)
   if not distinct.all(path => path.stays_in(sea)) { panic("a band's rays turn inside the water") }
@@ -66,17 +54,32 @@ pub fn vertical(sea: Water, from: F64, to: F64) -> Path {
 
   column = sea.column(from, to)
   band = fans.bands(column).last() else panic("the last band has the vertical ray")
-  route = Route { starts_up: false, ends_up: false, swings: 0 }
-  path = path_of(column, from > to, band.trace(column, 1.0), route)
+  path = path_of(column, from > to, band.trace(column, 1.0), no_turns)
   if not (path.stays_in(sea) and path.across == 0.0) { panic("a vertical ray doesn't bend") }
   path
 }
 
-// On a channel's axis there's no end of flatter rays with more swings. Those flatter than this one
-// all have the level path's range, to within the resolution.
-fn Search.flattest_sine(self) -> F64 {
-  if not fans.is_on_axis(@column) { return fans.flattest_sine }
-  (range_resolution / (@column.between[0].speed * @seconds)).sqrt()
+// Returns the bands that may have a path that takes the time.
+fn Search.likely_bands(self) -> List<Band> {
+  sieve.bands_worth_searching(@column, fans.bands(@column), (least, most) => {
+    least.seconds - time_resolution <= @seconds <= most.seconds + time_resolution
+  })
+}
+
+fn Search.add_paths_of(self, band: Band, edit found: List<Path>) {
+  flattest = @flattest_sine(band)
+  if flattest >= band.steepest_sine() { return }
+  flat = band.trace(@column, flattest)
+  steep = band.trace(@column, band.steepest_sine())
+  @divide(band, band.routes(), flat, steep, edit found)
+}
+
+// Returns where the search of a band begins. On a channel's axis there's no end of flatter rays
+// with more swings, so it leaves out those that have the level path's range, to within the
+// resolution.
+fn Search.flattest_sine(self, band: Band) -> F64 {
+  if not band.begins_on_axis(@column) { return fans.flattest_sine }
+  (range_resolution / (band.speed * @seconds)).sqrt()
 }
 
 fn Search.level_path(self) -> Path {
@@ -153,9 +156,8 @@ fn Search.swings_that_may_fit(
 }
 
 fn swing_bounds(flat: Legs, steep: Legs) -> (F64, F64) {
-  plain = Route { starts_up: false, ends_up: false, swings: 0 }
-  (quickest, slowest) = time_bounds(plain, flat, steep)
-  (quickest_with_one, slowest_with_one) = time_bounds(Route { ..plain, swings: 1 }, flat, steep)
+  (quickest, slowest) = time_bounds(no_turns, flat, steep)
+  (quickest_with_one, slowest_with_one) = time_bounds(one_swing, flat, steep)
   (quickest_with_one - quickest, slowest_with_one - slowest)
 }
 

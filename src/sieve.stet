@@ -1,7 +1,7 @@
 // Picks out the bands that are worth searching. A finely sampled profile has thousands, and each of
 // their rays crosses thousands of layers, so whole runs of them are ruled out at once.
 import ./arcs { Detour, Legs, Span }
-import ./fans { Band, Route }
+import ./fans { Band, Route, one_swing }
 import ./water { Column, Sample }
 
 // `is_wanted` is asked about the least and the most that some paths can cover. This returns, in
@@ -16,6 +16,8 @@ pub fn bands_worth_searching(
   sift(column, bands[..bands.size - 1], is_wanted) + bands.last_items(1)
 }
 
+// Halves the run until each part is ruled out or is one band. A side that's closed for a run stays
+// closed for its halves.
 fn sift(column: Column, run: [Band], is_wanted: fn(Span, Span) -> Bool) -> List<Band> {
   if run.size <= 1 { return run }
   wanted = wanted_routes(column, run, is_wanted)
@@ -23,12 +25,7 @@ fn sift(column: Column, run: [Band], is_wanted: fn(Span, Span) -> Bool) -> List<
 
   turns_above = wanted.any(route => route.turns_above() > 0)
   turns_below = wanted.any(route => route.turns_below() > 0)
-  left = run.map(band => Band {
-    ..band,
-    above: if turns_above { band.above } else { none },
-    below: if turns_below { band.below } else { none },
-  })
-
+  left = run.map(band => band.turning_only(above: turns_above, below: turns_below))
   half = left.size / 2
   sift(column, left[..half], is_wanted) + sift(column, left[half..], is_wanted)
 }
@@ -53,8 +50,10 @@ fn wanted_routes(column: Column, run: [Band], is_wanted: fn(Span, Span) -> Bool)
     is_wanted(least, most)
   })
 
-  swing = Route { starts_up: false, ends_up: false, swings: 1 }
-  if whole.has_swings() and is_wanted(swing.bounds(flat, steep).0, endless) { routes.push(swing) }
+  if whole.has_swings() and is_wanted(one_swing.bounds(flat, steep).0, endless) {
+    routes.push(one_swing)
+  }
+
   routes
 }
 
