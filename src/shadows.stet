@@ -42,33 +42,51 @@ pub fn between(sea: Water, from: F64, to: F64, farthest: F64) -> List<Shadow> {
   // The rays that don't turn reach every distance out to the flattest one's.
   bands = fans.bands(column)
   darkness.light(0.0, bands[0].trace(column, fans.flattest_sine).between.across)
-  likely = sieve.bands_worth_searching(column, bands, (least, most) => {
-    darkness.overlaps(least.across, most.across)
-  })
 
-  // Lighting what lies between each band's two ends first saves searching one band for places that
-  // the next plainly reaches. Rounding leaves slivers between them, which aren't worth a search.
-  ends = likely.map(
-    band => (band, band.trace(column, fans.flattest_sine), band.trace(column, band.steepest_sine()))
-  )
-  for (band, flat, steep) in ends {
-    for route in band.routes() { darkness.light_between(route, flat, steep) }
+  likely = darkness.likely_bands(column, bands).map(band => TracedBand(column, band))
+  darkness.light_between_ends(likely)
+  darkness.sweep_all(column, likely, farthest)
+  darkness.shadows
+}
+
+// A band, with its flattest ray and its steepest.
+type TracedBand { band: Band, flat: Legs, steep: Legs }
+
+fn TracedBand.new(column: Column, band: Band) -> TracedBand {
+  flat = band.trace(column, fans.flattest_sine)
+  TracedBand { band, flat, steep: band.trace(column, band.steepest_sine()) }
+}
+
+// Returns the bands that may reach into a shadow.
+fn Darkness.likely_bands(self, column: Column, bands: [Band]) -> List<Band> {
+  sieve.bands_worth_searching(column, bands, (least, most) => @overlaps(least.across, most.across))
+}
+
+// Lights what lies between each band's two ends. Doing this before any sweep saves searching one
+// band for places that the next plainly reaches.
+fn Darkness.light_between_ends(edit self, bands: [TracedBand]) {
+  for TracedBand { band, flat, steep } in bands {
+    for route in band.routes() { @light_between(route, flat, steep) }
   }
 
-  darkness.drop_slivers()
-  for (band, flat, steep) in ends {
+  // Rounding leaves slivers between the bands, which aren't worth a search.
+  @drop_slivers()
+}
+
+// Sweeps each route of each band, with more and more swings until it's past the last shadow.
+fn Darkness.sweep_all(edit self, column: Column, bands: [TracedBand], farthest: F64) {
+  for TracedBand { band, flat, steep } in bands {
     for first in band.routes() {
       var route = copy first
-      while darkness.overlaps(route.bounds(flat, steep).0.across, farthest) {
-        darkness.sweep(column, band, route, flat, steep)
+      while @overlaps(route.bounds(flat, steep).0.across, farthest) {
+        @sweep(column, band, route, flat, steep)
         if not band.has_swings() { break }
         route.swings += 1
       }
     }
   }
 
-  darkness.drop_slivers()
-  darkness.shadows
+  @drop_slivers()
 }
 
 fn Darkness.drop_slivers(edit self) {
