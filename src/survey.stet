@@ -68,42 +68,14 @@ pub fn Survey.beacon(self, ping: Ping) -> read Beacon {
   @beacons.first_where(beacon => beacon.name == ping.beacon) else panic("parse checked the name")
 }
 
+// If there are several faults, this names the first that it comes to, so a user sees the order of
+// these checks.
 pub fn parse(source: [u8]) -> Survey {
-  file = json.decode_strict<SurveyFile>(source, accepts_non_finite: false) catch e {
-    fail Invalid { message: "{place_of(e, source)}: {e.reason}" }
-  }
-
-  profile = file.profile.map(measured => Sample { depth: measured.depth, speed: measured.speed })
-  cast = Water(profile, file.seabed) catch e { fail Invalid { message: "profile: {e.message}" } }
-  thinned = file.thinning.map(within => Thinned { measured: cast.samples.size, within })
-  sea = if file.thinning is some(amount) { cast.thinned(amount) } else { cast }
-  if file.beacons.is_empty() { fail Invalid { message: "beacons: needs at least one" } }
-
-  var names = Set<Text>()
-  for i, beacon in file.beacons {
-    if names.has(beacon.name) {
-      fail Invalid { message: "beacons[{i}].name: another beacon is named {beacon.name}" }
-    }
-
-    names.add(beacon.name)
-    check_depth(sea, beacon.depth, "beacons[{i}].depth")
-  }
-
-  for i, fix in file.fixes {
-    check_depth(sea, fix.depth, "fixes[{i}].depth")
-    if fix.pings.find_where(ping => not names.has(ping.beacon)) is some(j) {
-      fail Invalid {
-        message: "fixes[{i}].pings[{j}].beacon: no beacon is named {fix.pings[j].beacon}",
-      }
-    }
-  }
-
-  if file.top_speed is not none {
-    check_times(file.fixes, file.launch)
-  } else if file.launch is not none {
-    fail Invalid { message: "launch: needs top_speed" }
-  }
-
+  file = decode(source)
+  (sea, thinned) = water_of(file)
+  check_beacons(file.beacons, sea)
+  check_fixes(file.fixes, file.beacons, sea)
+  check_track(file)
   Survey {
     sea,
     thinned,
@@ -112,6 +84,55 @@ pub fn parse(source: [u8]) -> Survey {
     launch: file.launch,
     beacons: file.beacons,
     fixes: file.fixes,
+  }
+}
+
+// This also checks each value against its own range.
+fn decode(source: [u8]) -> SurveyFile {
+  json.decode_strict<SurveyFile>(source, accepts_non_finite: false) catch e {
+    fail Invalid { message: "{place_of(e, source)}: {e.reason}" }
+  }
+}
+
+// Returns the water that the paths run through, which is thinned if the survey asks.
+fn water_of(file: SurveyFile) -> (Water, Thinned?) {
+  profile = file.profile.map(measured => Sample { depth: measured.depth, speed: measured.speed })
+  cast = Water(profile, file.seabed) catch e { fail Invalid { message: "profile: {e.message}" } }
+  within = file.thinning else return (cast, none)
+  (cast.thinned(within), Thinned { measured: cast.samples.size, within })
+}
+
+fn check_beacons(beacons: [Beacon], sea: Water) {
+  if beacons.is_empty() { fail Invalid { message: "beacons: needs at least one" } }
+
+  var names = Set<Text>()
+  for i, beacon in beacons {
+    if names.has(beacon.name) {
+      fail Invalid { message: "beacons[{i}].name: another beacon is named {beacon.name}" }
+    }
+
+    names.add(beacon.name)
+    check_depth(sea, beacon.depth, "beacons[{i}].depth")
+  }
+}
+
+fn check_fixes(fixes: [Fix], beacons: [Beacon], sea: Water) {
+  names = Set.of(beacons.map(beacon => beacon.name))
+  for i, fix in fixes {
+    check_depth(sea, fix.depth, "fixes[{i}].depth")
+    if fix.pings.find_where(ping => not names.has(ping.beacon)) is some(j) {
+      fail Invalid {
+        message: "fixes[{i}].pings[{j}].beacon: no beacon is named {fix.pings[j].beacon}",
+      }
+    }
+  }
+}
+
+fn check_track(file: SurveyFile) {
+  if file.top_speed is not none {
+    check_times(file.fixes, file.launch)
+  } else if file.launch is not none {
+    fail Invalid { message: "launch: needs top_speed" }
   }
 }
 
