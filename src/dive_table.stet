@@ -1,15 +1,19 @@
-// Lays a dive out as the rows of a table, without losing a position or repeating a ping.
+// Writes a dive as a table for plotting, without losing a position or repeating a ping.
+import csv
+import json
 import ./corrections { FixReport, Position, Status }
 import ./estimates { Estimate }
+import ./report { metres }
 
-pub type Place = position(Position) | estimate(Estimate) | nowhere
+// What a row gives in its east and north columns.
+type Place = position(Position) | estimate(Estimate) | nowhere
 
 // `pings` has the status of each of the fix's pings, or is empty if another of its rows has them.
-pub data Row { place: Place, pings: List<Status> = [] }
+data Row { place: Place, pings: List<Status> = [] }
 
 // Each position has a row, and the first that isn't ruled out has the pings. If there's none, the
 // fix begins with a row of its own. So dropping the ruled-out rows loses no fix and no ping.
-pub fn rows_of(fix: FixReport) -> List<Row> {
+fn rows_of(fix: FixReport) -> List<Row> {
   claim lists_each_position(result, fix)
   claim lists_pings_once(result, fix)
 
@@ -25,14 +29,14 @@ pub fn rows_of(fix: FixReport) -> List<Row> {
   rows
 }
 
-pub fn Row.is_ruled_out(self) -> Bool {
+fn Row.is_ruled_out(self) -> Bool {
   claim result == (@place is :position(position) and position.ruled_out == true)
 
   @place is :position(position) and not position.is_left()
 }
 
 // These count from 1.
-pub fn Row.ping_numbers(self, status: Status) -> List<Int> {
+fn Row.ping_numbers(self, status: Status) -> List<Int> {
   claim every number in result { 1 <= number <= @pings.size and @pings[number - 1] == status }
   claim every at, listed in @pings {
     if listed == status { result.has(at + 1) }
@@ -46,6 +50,46 @@ pub fn Row.ping_numbers(self, status: Status) -> List<Int> {
   }
 
   numbers
+}
+
+const csv_header = "fix,time,depth,east,north,track,within,used,inconsistent,no_direct_path\n"
+
+pub fn as_csv(fixes: [FixReport]) -> Text {
+  var text: Text = csv_header
+  for fix in fixes {
+    for row in rows_of(fix) {
+      csv.add_exact_row(edit text, csv_cells(fix, row), ',', line_ending: :lf)
+    }
+  }
+
+  text
+}
+
+fn csv_cells(fix: FixReport, row: Row) -> List<Text> {
+  time = fix.time.map(seconds => json.encode(seconds)) else ""
+  (east, north, within) = match row.place {
+    :position(at) => (metres(at.east), metres(at.north), "")
+    :estimate(at) => (metres(at.east), metres(at.north), metres(at.within))
+    :nowhere => ("", "", "")
+  }
+
+  track = if row.is_ruled_out() { "ruled_out" } else { fix.track?.name else "" }
+  [
+    fix.name,
+    time,
+    json.encode(fix.depth),
+    east,
+    north,
+    track,
+    within,
+    pings_cell(row, :used),
+    pings_cell(row, :inconsistent),
+    pings_cell(row, :no_direct_path),
+  ]
+}
+
+fn pings_cell(row: Row, status: Status) -> Text {
+  row.ping_numbers(status).map(number => "{number}").join(" ")
 }
 
 // The rows have all of the fix's positions, unchanged and in order. There's one other exactly if no

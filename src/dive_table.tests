@@ -1,4 +1,6 @@
 import ./corrections { PingReport }
+import ./report { Report }
+import ./survey
 
 const statuses: List<Status> = [:used, :no_direct_path, :used]
 
@@ -42,4 +44,27 @@ test "pings are numbered from 1, under their own status" {
   expect row.ping_numbers(:used) == [1, 3]
   expect row.ping_numbers(:inconsistent).is_empty()
   expect row.ping_numbers(:no_direct_path) == [2]
+}
+
+fn fix_without_pings(positions: [Position]) -> FixReport {
+  FixReport { ..fix_with(positions), pings: [] }
+}
+
+test "any name can be read back from the table" (name: survey.Name) {
+  rows = csv.rows(as_csv([FixReport { ..fix_without_pings([]), name }]), ',')
+  expect rows[1..] == [[name, "", "6", "", "", "", "", "", "", ""]]
+}
+
+test "the table leaves a name alone if it has no comma or double quote" {
+  name = each(" a ", "a;b", "it's", "-1", "=1+1", "#1")
+  expect as_csv([FixReport { ..fix_without_pings([]), name }]) == "{csv_header}{name},,6,,,,,,,\n"
+}
+
+test "the table writes times and depths as JSON does, and places as the text does" {
+  (number, written) = each((-0.0, "-0.0"), (1e-7, "1e-7"), (12.34567, "12.34567"))
+  position = Position { east: -0.001, north: 6999999.996, misfits: [] }
+  fix = FixReport { ..fix_without_pings([position]), time: number, depth: number, track: :open }
+  expect as_csv([fix]) == "{csv_header}one,{written},{written},0.00,7000000.00,open,,,,\n"
+  full = Report { fixes: [fix], maps: [] }.as_json()
+  expect full.contains("\"depth\":{written},") and full.contains("\"time\":{written},")
 }

@@ -4,6 +4,7 @@ import io
 import system
 import ./corrections
 import ./coverage
+import ./dive_table
 import ./report { Report }
 import ./survey { Survey }
 import ./water { Depth }
@@ -43,7 +44,7 @@ fn run(options: Options) -> Text {
   site = survey.parse(io.reader_or_stdin(options.survey.path()).read_all())
   depths = map_depths(site, options.map_depth)
   fixes = corrections.correct_all(site)
-  if options.csv { return report.csv_table(fixes) }
+  if options.csv { return dive_table.as_csv(fixes) }
 
   places = corrections.places(fixes)
   maps = depths.map(depth => coverage.map_at(site, depth, places, options.map_margin))

@@ -1,11 +1,9 @@
-// Writes the results as text for people, as JSON for programs, or as a table for plotting.
-import csv
+// Writes the results as text for people, or as JSON for programs.
 import json { Json }
 import unicode
 import ./corrections { Disagreement, FixReport, PingReport }
-import ./coverage { BeaconCoverage, CoverageMap, Grid }
-import ./dive_table { Row }
-import ./rings { Point }
+import ./coverage { CoverageMap }
+import ./map_text
 import ./survey { Thinned }
 import ./tracks { State }
 import ./water { Sample }
@@ -38,7 +36,10 @@ pub fn Report.as_text(self) -> Text {
   var totals = totals_text(@fixes)
   if @has_track { totals.add(track_totals_text(@fixes)) }
   sections.push(totals)
-  for drawn in @maps { sections.push(map_text(drawn, corrections.places(@fixes))) }
+  for drawn in @maps {
+    sections.push(map_text.draw(drawn, corrections.places(@fixes)))
+  }
+
   sections.join("\n")
 }
 
@@ -115,105 +116,5 @@ fn track_totals_text(fixes: [FixReport]) -> Text {
   "Track: {counts.join(", ")}\n"
 }
 
-const legend = """
-  Beacons with a direct path:  # none   1 one   2 two   . three or more
-  B is a beacon, and * is a position of the robot, at whatever depth.
-  """
-
-fn map_text(drawn: CoverageMap, robot: [Point]) -> Text {
-  grid = drawn.grid
-  var text = "Coverage at depth {drawn.depth} m, in cells of {grid.cell} m, with north at the top\n"
-  text.add(grid_text(grid, drawn.beacons.map(beacon => beacon.at), robot))
-  for line in legend.lines() { text.add("  {line}\n") }
-  for beacon in drawn.beacons {
-    text.add("  {beacon.beacon}: {shadows_text(beacon, drawn.farthest)}\n")
-  }
-
-  text
-}
-
-// A cell is two characters wide, which makes it about square, and leaves room for a mark.
-fn grid_text(grid: Grid, beacons: [Point], robot: [Point]) -> Text {
-  var marks = Map<(Int, Int), Text>()
-  for point in robot { marks[grid.cell_of(point)] = "*" }
-  for point in beacons { marks[grid.cell_of(point)] = "B" }
-
-  var lines = List<List<Text>>()
-  for row, counts in grid.rows {
-    var cells = ""
-    for column, count in counts {
-      cells.add(shade(count))
-      cells.add(marks.get((row, column)) else " ")
-    }
-
-    lines.push([grid.center(row, 0).north.to_fixed(0), cells.trim_end()])
-  }
-
-  var axis = ""
-  for column in 0..grid.rows[0].size by 6 {
-    axis.add("^{grid.center(0, column).east.to_fixed(0)}".pad_end(12))
-  }
-
-  lines.push(["east", axis.trim_end()])
-  unicode.format_table(lines, [:right]).lines().map(line => "  {line}\n").join("")
-}
-
-table shade(beacons: Int) -> Str {
-  0    => "#"
-  1    => "1"
-  2    => "2"
-  else => "."
-}
-
-fn shadows_text(beacon: BeaconCoverage, farthest: F64) -> Text {
-  if beacon.shadows.is_empty() { return "a direct path reaches the whole map" }
-  stretches = beacon.shadows.map(shadow => {
-    end = if shadow.to < farthest { "{shadow.to.to_fixed(1)} m" } else { "past the map's edge" }
-    "from {shadow.from.to_fixed(1)} m to {end}"
-  })
-
-  "no direct path {stretches.join(", or ")}"
-}
-
-const csv_header = "fix,time,depth,east,north,track,within,used,inconsistent,no_direct_path\n"
-
-pub fn csv_table(fixes: [FixReport]) -> Text {
-  var text: Text = csv_header
-  for fix in fixes {
-    for row in dive_table.rows_of(fix) {
-      csv.add_exact_row(edit text, csv_cells(fix, row), ',', line_ending: :lf)
-    }
-  }
-
-  text
-}
-
-fn csv_cells(fix: FixReport, row: Row) -> List<Text> {
-  time = fix.time.map(seconds => json.encode(seconds)) else ""
-  (east, north, within) = match row.place {
-    :position(at) => (metres(at.east), metres(at.north), "")
-    :estimate(at) => (metres(at.east), metres(at.north), metres(at.within))
-    :nowhere => ("", "", "")
-  }
-
-  track = if row.is_ruled_out() { "ruled_out" } else { fix.track?.name else "" }
-  [
-    fix.name,
-    time,
-    json.encode(fix.depth),
-    east,
-    north,
-    track,
-    within,
-    pings_cell(row, :used),
-    pings_cell(row, :inconsistent),
-    pings_cell(row, :no_direct_path),
-  ]
-}
-
-fn pings_cell(row: Row, status: corrections.Status) -> Text {
-  row.ping_numbers(status).map(number => "{number}").join(" ")
-}
-
 // Rounding first keeps a tiny negative number from printing as -0.00.
-fn metres(amount: F64) -> Text { amount.round_to(2).to_fixed(2) }
+pub fn metres(amount: F64) -> Text { amount.round_to(2).to_fixed(2) }
