@@ -48,9 +48,7 @@ fn run(options: Options) -> Text {
 
   places = corrections.places(fixes)
   maps = depths.map(depth => coverage.map_at(site, depth, places, options.map_margin))
-  profile = site.thinned.map(_ => site.sea.samples)
-  has_track = site.top_speed is not none
-  results = Report { thinned: site.thinned, profile, has_track, fixes, maps }
+  results = Report(site, fixes, maps)
   if options.json { results.as_json() } else { results.as_text() }
 }
 

@@ -4,32 +4,53 @@ import unicode
 import ./corrections { Disagreement, FixReport, PingReport }
 import ./coverage { CoverageMap }
 import ./map_text
-import ./survey { Thinned }
+import ./survey { Survey, Thinning }
 import ./tracks { State }
 import ./water { Sample }
 
-// Only a survey with thinning has `thinned`, and the `profile` that was kept.
+// `measured` is how many speeds there were before thinning.
+pub data ThinnedProfile { measured: Size, within: Thinning, kept: List<Sample> }
+
 pub data Report {
-  thinned: Thinned? = none,
-  profile: List<Sample>? = none,
+  thinned: ThinnedProfile? = none,
   has_track: Bool = false,
   fixes: List<FixReport>,
   maps: List<CoverageMap>,
 }
 
-Report is Json {
-  skip thinned
-  skip has_track
+pub fn Report.new(
+  site: Survey,
+  take fixes: List<FixReport>,
+  take maps: List<CoverageMap>,
+) -> Report {
+  thinned = site.thinned.map(was => ThinnedProfile {
+    measured: was.measured,
+    within: was.within,
+    kept: site.sea.samples,
+  })
+
+  Report { thinned, has_track: site.top_speed is not none, fixes, maps }
 }
 
-pub fn Report.as_json(self) -> Text { json.encode(self) + "\n" }
+// The part of a report that's written as JSON, under these names and in this order.
+data JsonReport { profile: List<Sample>? = none, fixes: List<FixReport>, maps: List<CoverageMap> }
+
+JsonReport is Json
+
+pub fn Report.as_json(take self) -> Text {
+  Report { thinned, fixes, maps, .. } = take self
+  profile: List<Sample>? = match take thinned {
+    some(ThinnedProfile { kept, .. }) => kept
+    none => none
+  }
+
+  json.encode(JsonReport { profile, fixes, maps }) + "\n"
+}
 
 pub fn Report.as_text(self) -> Text {
   var sections = List<Text>()
-  if @thinned is some(thinned) and @profile is some(kept) {
-    sections.push(
-      "Profile: thinned from {thinned.measured} speeds to {kept.size}, within {thinned.within} m/s\n"
-    )
+  if @thinned is some(ThinnedProfile { measured, within, kept }) {
+    sections.push("Profile: thinned from {measured} speeds to {kept.size}, within {within} m/s\n")
   }
 
   for fix in @fixes { sections.push(fix_text(fix)) }

@@ -51,7 +51,7 @@ test "both forms print each ping once with its status, and every position" (
   found =
     places.map(((east, north)) => Position { east: F64(east), north: F64(north), misfits: [] })
   results = Report { fixes: [fix_with(pings, found)], maps: [] }
-  expect json.decode<Report>(results.as_json()) == results
+  expect json.decode<JsonReport>(results.as_json()) == JsonReport { fixes: results.fixes, maps: [] }
 
   lines = results.as_text().lines().map(line => line.words().list().join(" "))
   expect lines.filter(line => line.starts_with("position ")) == List.filled_by(places.size, at => {
