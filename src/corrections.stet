@@ -155,7 +155,8 @@ fn FixReport.add_track(
 
 pub fn Position.point(self) -> Point { Point { east: @east, north: @north } }
 
-pub fn Position.is_left(self) -> Bool { @ruled_out != true }
+// Without a track, no position is ruled out.
+pub fn Position.is_ruled_out(self) -> Bool { @ruled_out == true }
 
 fn FixReport.points(self) -> List<Point> { @positions.map(position => position.point()) }
 
@@ -164,7 +165,7 @@ fn FixReport.paths(self) -> List<List<Path>> { @pings.map(ping => ping.paths) }
 // Returns every position of every fix, unless it's ruled out.
 pub fn places(fixes: [FixReport]) -> List<Point> {
   fixes.flat_map(fix => {
-    fix.positions.filter(position => position.is_left()).map(position => position.point())
+    fix.positions.filter(position => not position.is_ruled_out()).map(position => position.point())
   })
 }
 
@@ -360,8 +361,8 @@ fn status_of(
   is_consistent = if found.is_empty() {
     not disagreements.any(pair => pair.ping == ping or pair.against.has(ping))
   } else {
-    found.any(position => position.is_left())
-      and found.all(position => not position.is_left() or position.accepts(ping, tolerance))
+    found.any(position => not position.is_ruled_out())
+      and found.all(position => position.is_ruled_out() or position.accepts(ping, tolerance))
   }
 
   if is_consistent { :used } else { :inconsistent }

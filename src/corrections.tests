@@ -210,7 +210,8 @@ test "in an open fix, a ping has to agree with every position that's left" {
   good = pings_at(80.0, 200.0)
   echo = pings_at(80.0, 190.0)[2]
   dive = tracked([good, [good[0], good[1], echo]])
-  expect dive[1].track == :open and dive[1].positions.count(position => position.is_left()) == 3
+  expect dive[1].track == :open
+    and dive[1].positions.count(position => not position.is_ruled_out()) == 3
   expect dive[1].statuses() == [:inconsistent, :inconsistent, :inconsistent]
 }
 

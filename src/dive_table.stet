@@ -19,7 +19,7 @@ fn rows_of(fix: FixReport) -> List<Row> {
 
   var rows = fix.positions.map(position => Row { place: :position(position) })
   pings = fix.pings.map(ping => ping.status)
-  if fix.positions.find_where(position => position.is_left()) is some(first) {
+  if fix.positions.find_where(position => not position.is_ruled_out()) is some(first) {
     rows[first].pings = pings
   } else {
     place: Place = if fix.estimate is some(estimate) { :estimate(estimate) } else { :nowhere }
@@ -32,7 +32,7 @@ fn rows_of(fix: FixReport) -> List<Row> {
 fn Row.is_ruled_out(self) -> Bool {
   claim result == (@place is :position(position) and position.ruled_out == true)
 
-  @place is :position(position) and not position.is_left()
+  @place is :position(position) and position.is_ruled_out()
 }
 
 // These count from 1.

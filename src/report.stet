@@ -69,7 +69,7 @@ fn fix_text(fix: FixReport) -> Text {
   var text = "Fix {fix.name}, at depth {fix.depth} m: {outcome(fix)}\n"
   for at, position in fix.positions {
     text.add("  position {at + 1}: east {metres(position.east)}, north {metres(position.north)}")
-    text.add(if position.ruled_out == true { " (ruled out)\n" } else { "\n" })
+    text.add(if position.is_ruled_out() { " (ruled out)\n" } else { "\n" })
   }
 
   if fix.track is some(state) { text.add("  track: {state.name}{estimate_text(fix)}\n") }
