@@ -5,6 +5,8 @@ import json
 import server/scenarios { CommandResult, run_command }
 
 pub const example: Str = embed "../examples/fjord.json"
+const small: Str = embed "../examples/small.json"
+const readme: Str = embed "../README.md"
 const example_report: Str = embed "../examples/fjord.txt"
 pub const noisy: Str = embed "../examples/noisy.json"
 
@@ -31,6 +33,13 @@ test "the example's report, from a file or from standard input" with scenarios {
   with_tool(() => {
     expect run_command("fjord.json") == CommandResult { stdout: example_report }
     expect run_command("-", input: example) == CommandResult { stdout: example_report }
+  })
+}
+
+test "README.md's survey gives the report that it shows" with scenarios {
+  with_tool(() => {
+    report = run_command("--map-margin 0 -", input: small).stdout
+    expect readme.contains("```json\n{small}```") and readme.contains("```text\n{report}```")
   })
 }
 
